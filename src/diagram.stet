@@ -1,0 +1,42 @@
+// The drawing: a chain of stages from IN to OUT, each of which is a block or a group of branches.
+// It holds no positions, so where a block appears on the screen can't affect any result.
+
+// A part is known by its name, so blocks that have the same name are the same part.
+pub type Name = Text
+
+// Every stage of a chain has to work.
+pub type Chain = List<Stage>
+
+pub type Stage = block(Name) | group(Group)
+
+// A group works while `needed` of its branches do, so plain spares have `needed: 1`. An empty
+// branch would be a wire that never fails, and would hide every failure beside it.
+pub data Group { needed: Int, branches: List<Chain> }
+  where branches.size >= 2
+      and 1 <= needed <= branches.size
+      and branches.all(branch => not branch.is_empty()),
+    "a group has two or more branches, none empty, and needs between one and all of them"
+
+pub fn Stage.works(self, down: Set<Name>) -> Bool {
+  match self {
+    :block(name) => not down.has(name)
+    :group(group) => group.working_branches(down) >= group.needed
+  }
+}
+
+pub fn Group.working_branches(self, down: Set<Name>) -> Int {
+  @branches.count(branch => branch.all(stage => stage.works(down)))
+}
+
+// The name on each block, in the order that they're drawn. A part may appear several times.
+pub fn block_names(chain: [Stage]) -> List<Name> {
+  var names = List<Name>()
+  for stage in chain {
+    match stage {
+      :block(name) => names.push(name)
+      :group(group) => for branch in group.branches { names.append(block_names(branch)) }
+    }
+  }
+
+  names
+}
