@@ -1,0 +1,60 @@
+// The analyst's estimates: reading them as she types them, and showing them.
+
+// A chance of failing. It's an exact decimal, so that equal odds tie exactly.
+pub type Odds = Decimal(12) where 0 <= it <= 1
+
+// The chance of one failure or of two together, in units of 10^-24.
+pub type Chance = i128
+
+const units_in_one = 1_000_000_000_000
+
+pub fn alone(odds: Odds) -> Chance { i128(odds.units) * units_in_one }
+
+// Failures are taken to be independent. What two parts share is drawn as a part of its own.
+pub fn together(first: Odds, second: Odds) -> Chance { i128(first.units) * i128(second.units) }
+
+// Reads "2%", "0.02", "2e-2", "1 in 50" or "1/50", and rounds it to twelve places. Odds that
+// aren't zero are refused if they'd round to zero, since they would then rank as impossible.
+pub fn parse(typed: Str) -> Odds? {
+  value = try read_fraction(typed.trim())
+  if not (0.0 <= value <= 1.0) { return none }
+  units = try (value * F64(units_in_one)).round().to_int()
+  if units == 0 and value > 0.0 { return none }
+  Odds.units(units)
+}
+
+fn read_fraction(text: Str) -> F64? {
+  if text.strip_suffix("%") is some(percent) { return (try percent.trim().to_float()) / 100.0 }
+
+  ratio = text.replace("in", "/")
+  (top, some(bottom)) = ratio.cut('/') else return text.to_float()
+  (try top.trim().to_float()) / (try read_with_commas(bottom.trim()))
+}
+
+// A comma only separates thousands. "2,5" is refused, since it may mean two and a half.
+fn read_with_commas(text: Str) -> F64? {
+  plain = text.replace(",", "")
+  number = try plain.to_float()
+  if plain == text or plain.with_commas() == text { number } else { none }
+}
+
+// Every digit of an estimate, in a form that `parse` reads back.
+pub fn exact_text(odds: Odds) -> Text { "{(odds * 100).text().without_trailing_zeros()}%" }
+
+// A percentage, to three significant digits.
+pub fn percent_text(chance: Chance) -> Text {
+  if chance == 0 { return "0%" }
+  percent = F64(chance) / 1e22
+  places = max(2 - percent.log10().floor().to_int_clamped(-22, 2), 0)
+  "{percent.to_fixed(places).without_trailing_zeros()}%"
+}
+
+// The same chance as "1 in 2,500", which is easier to compare when it's small.
+pub fn one_in_text(chance: Chance) -> Text {
+  if chance == 0 { return "never" }
+  one_in = 1e24 / F64(chance)
+  if one_in < 100.0 { return "1 in {one_in.to_fixed(1).without_trailing_zeros()}" }
+  if one_in < 1e9 { return "1 in {one_in.to_fixed(0).with_commas()}" }
+  exponent = one_in.log10().floor()
+  "1 in {(one_in / F64(10).pow(exponent)).to_fixed(1).without_trailing_zeros()}e{exponent.to_fixed(0)}"
+}

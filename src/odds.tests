@@ -1,0 +1,35 @@
+test "odds can be typed in several ways" {
+  expect parse(each("2%", " 2 % ", "0.02", "2e-2", "1 in 50", "1/50", "50 in 2,500")) == Odds(0.02)
+  expect parse("0") == Odds(0) and parse("100%") == Odds(1)
+  expect parse("1 in 3") == Odds(0.333333333333)
+}
+
+test "what isn't a chance is refused" {
+  expect parse(each("", "%", "high", "2", "101%", "-1%", "1/0", "0/0", "nan", "inf", "3 in 2"))
+    is none
+  expect parse("1 in 2,5") is none
+}
+
+test "tiny odds aren't rounded to impossible" { expect parse(each("1e-13", "1 in 1e15")) is none }
+
+test "an estimate reads back from its text" (estimate: Odds) {
+  expect parse(exact_text(estimate)) == estimate
+}
+
+test "a pair is never likelier than either member" (first: Odds, second: Odds) {
+  expect together(first, second) <= min(alone(first), alone(second))
+}
+
+expect together(0.1, 0.1) == alone(0.01)
+
+expect percent_text(alone(1)) == "100%"
+expect percent_text(alone(0.1)) == "10%"
+expect percent_text(together(0.025, 0.013)) == "0.0325%"
+expect percent_text(alone(0.333333333333)) == "33.3%"
+expect percent_text(0) == "0%"
+expect percent_text(1) == "0.0000000000000000000001%"
+
+expect one_in_text(together(0.02, 0.02)) == "1 in 2,500"
+expect one_in_text(alone(0.4)) == "1 in 2.5"
+expect one_in_text(together(0.00002, 0.00002)) == "1 in 2.5e9"
+expect one_in_text(0) == "never"
