@@ -1,7 +1,10 @@
 // A short notation for the tests' drawings. In "A (B | C D) 2(E | F | G)", A is followed by B with
 // the spare branch C D, and then by a group that needs two of E, F and G.
+import random
 import scan
-import ./diagram { Chain, Group, Stage }
+import ./diagram { Chain, Group, Name, Stage }
+import ./odds { Odds }
+import ./parts { Part, Parts }
 
 const name_letters = ascii_set_where(c => c is 'A'..='Z' | 'a'..='z' | '0'..='9')
 
@@ -38,4 +41,47 @@ pub fn written(chain: [Stage]) -> Text {
       }
     })
     .join(" ")
+}
+
+// Each pair is a part and a supply that circles it.
+pub fn circled(circles: [(Name, Name)]) -> Parts {
+  var known = Parts()
+  for (name, supply) in circles { known.get_or_insert(name, Part {}).supplies.push(supply) }
+  known
+}
+
+// Few enough that a random drawing often repeats a part.
+pub const some_names: List<Name> = ["A", "B", "C", "D", "E", "F", "G", "H", "P", "Q"]
+
+fn random_name(edit rng: random.Rng) -> Name { some_names[rng.below(some_names.size)] }
+
+pub fn random_chain(edit rng: random.Rng, depth: Int = 3) -> Chain {
+  var chain = Chain()
+  for _ in 0..1 + rng.below(2) {
+    if depth == 0 or rng.below(4) >= depth {
+      chain.push(:block(random_name(edit rng)))
+    } else {
+      var branches = List<Chain>()
+      for _ in 0..2 + rng.below(3) { branches.push(random_chain(edit rng, depth - 1)) }
+      chain.push(:group(Group { needed: 1 + rng.below(branches.size - rng.below(2)), branches }))
+    }
+  }
+
+  chain
+}
+
+pub fn random_parts(edit rng: random.Rng) -> Parts {
+  var known = Parts()
+  for _ in 0..rng.below(6) {
+    supply = random_name(edit rng)
+    known.get_or_insert(random_name(edit rng), Part {}).supplies.push_unique(supply)
+  }
+
+  for name in some_names {
+    if rng.below(5) > 0 {
+      known.get_or_insert(name, Part {}).odds = Odds.units(rng.below(5) * 10_000_000_000)
+    }
+  }
+
+  known
 }
