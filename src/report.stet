@@ -1,0 +1,67 @@
+// Ranks the failures by the analyst's odds.
+import unicode
+import ./analysis { Failure }
+import ./diagram { Stage }
+import ./odds { Chance }
+import ./parts { Parts, odds_of }
+
+// `chance` is none if a member has no estimate.
+pub data Finding { failure: Failure, chance: Chance? }
+
+// Failures that can't be rated come first, since they may be the worst, and then the likeliest.
+// Ties go by the names and never by the drawing, so moving a block can't change the order.
+pub fn findings(chain: [Stage], parts: Parts) -> List<Finding> {
+  var ranked = analysis.fatal_failures(chain, parts)
+    .map(failure => Finding { failure, chance: chance_of(failure, parts) })
+  ranked.sort_with(comes_before)
+  ranked
+}
+
+fn chance_of(failure: Failure, parts: Parts) -> Chance? {
+  match failure {
+    :single(name) => odds.alone(try odds_of(parts, name))
+    :pair(first, second) => odds.together(try odds_of(parts, first), try odds_of(parts, second))
+  }
+}
+
+fn comes_before(a: Finding, b: Finding) -> Bool {
+  if a.chance != b.chance {
+    return match (a.chance, b.chance) {
+      (some(ours), some(theirs)) => ours > theirs
+      else => a.chance is none
+    }
+  }
+
+  match (a.failure, b.failure) {
+    (:single(ours), :single(theirs)) => ours < theirs
+    (:single(_), :pair(_, _)) => true
+    (:pair(_, _), :single(_)) => false
+    (:pair(a1, a2), :pair(b1, b2)) => a1 < b1 or (a1 == b1 and a2 < b2)
+  }
+}
+
+pub const headings: List<Text> = ["#", "Kind", "Odds", "", "Failure"]
+
+// A row of the report, with a cell for each heading.
+pub fn Finding.cells(self, rank: Int) -> List<Text> {
+  [
+    "{rank}",
+    if @failure is :single(_) { "single" } else { "pair" },
+    @chance.map(odds.percent_text) else "?",
+    @chance.map(odds.one_in_text) else "no estimate",
+    @failure.names().join(" + "),
+  ]
+}
+
+pub fn summary(ranked: [Finding]) -> Text {
+  singles = ranked.count(finding => finding.failure is :single(_))
+  pairs = ranked.size - singles
+  "{singles.with_noun("single failure", "single failures")}, {pairs.with_noun("pair", "pairs")}"
+}
+
+// The whole report, to print.
+pub fn as_text(ranked: [Finding]) -> Text {
+  var rows: List<List<Text>> = [headings]
+  for at, finding in ranked { rows.push(finding.cells(at + 1)) }
+  "What would end the service: {summary(ranked)}\n\n{unicode.format_table(rows, [:right])}"
+}
