@@ -1,5 +1,6 @@
 // The drawing: a chain of stages from IN to OUT, each of which is a block or a group of branches.
 // It holds no positions, so where a block appears on the screen can't affect any result.
+import json { Json }
 
 // A part is known by its name, so blocks that have the same name are the same part.
 pub type Name = Text
@@ -8,6 +9,8 @@ pub type Name = Text
 pub type Chain = List<Stage>
 
 pub type Stage = block(Name) | group(Group)
+
+pub Stage is Json
 
 // A group works while `needed` of its branches do, so plain spares have `needed: 1`. An empty
 // branch would be a wire that never fails, and would hide every failure beside it.

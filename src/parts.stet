@@ -1,9 +1,12 @@
 // What's known about each part, wherever it's drawn: its odds, and the supplies that circle it. A
 // supply is a part like any other, so it can be drawn as a block, or have a supply of its own.
+import json { Json }
 import ./diagram { Name }
 import ./odds { Odds }
 
 pub data Part { odds: Odds? = none, supplies: List<Name> = [] }
+
+pub Part is Json
 
 // A part that has no entry has no estimate and no supply.
 pub type Parts = Map<Name, Part>

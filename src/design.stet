@@ -1,0 +1,84 @@
+// A whole design, which is what a file holds, and the rules for its parts' names.
+import json { Json }
+import unicode
+import ./diagram { Chain, Name }
+import ./parts { Parts, lifelines }
+
+const example_json: [u8] = embed "example.json"
+
+// `parts` also remembers those that are no longer drawn, so that a part which is erased and drawn
+// somewhere else doesn't lose its supplies and look independent.
+pub data Design { chain: Chain = [], parts: Parts = Map() }
+
+pub Design is Json { is_saved = true }
+
+pub type BadName = malformed(Text) | spelled_twice(Text, Text)
+
+BadName is Shown {
+  fn text(self) -> Text {
+    match self {
+      :malformed(name) => "the name '{name}' is blank, or has stray spaces or control characters"
+      :spelled_twice(first, second) => "'{first}' and '{second}' are two spellings of one name"
+    }
+  }
+}
+
+pub fn Design.to_json(self) -> Text { json.pretty(json.encode_deep(self)) + "\n" }
+
+// Two spellings of a name would pass for independent parts, so such a file is refused.
+pub fn Design.from_json(saved: [u8]) -> Design {
+  design = json.decode_saved<Design>(saved)
+  var spellings = Map<Text, Name>()
+  for name in design.known_names() {
+    if tidy_name(name) != name { fail BadName.malformed(name) }
+    first = spellings.get_or_insert(unicode.name_key(name), name)
+    if first != name { fail BadName.spelled_twice(first, name) }
+  }
+
+  design
+}
+
+// A relay satellite whose spares are less independent than they look.
+pub fn example() -> Design {
+  Design.from_json(example_json) catch _ { panic("the example is a valid design") }
+}
+
+// Every part that the drawing relies on, in alphabetical order: its blocks and their supplies.
+pub fn Design.parts_in_use(self) -> List<Name> {
+  Set.of(diagram.block_names(@chain).flat_map(name => lifelines(@parts, name)))
+    .into_list()
+    .sorted_by(name => unicode.name_key(name))
+}
+
+fn Design.known_names(self) -> Set<Name> {
+  var names = Set.of(diagram.block_names(@chain))
+  for name, part in @parts {
+    names.add(name)
+    names.extend(part.supplies)
+  }
+
+  names
+}
+
+// The part that a typed name means. "obc  a" is the part "OBC A", if there's one already.
+pub fn Design.resolve(self, typed: Str) -> Name? {
+  name = try tidy_name(typed)
+  key = unicode.name_key(name)
+  @known_names().into_list().first_where(known => unicode.name_key(known) == key) else name
+}
+
+// Leaves one space between words and none around them. Returns none if that isn't a name.
+pub fn tidy_name(typed: Str) -> Name? {
+  var spaced = ""
+  for char in typed.chars {
+    if char.is_space() {
+      spaced.push(' ')
+    } else if char.is_unsafe_to_print() {
+      return none
+    } else {
+      spaced.push_char(char)
+    }
+  }
+
+  if spaced.is_blank() { none } else { spaced.words().list().join(" ") }
+}

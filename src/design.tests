@@ -1,0 +1,51 @@
+import random
+import ./notation { circled, drawn, random_chain, random_parts }
+
+test "a design reads back from its file" (seed: u64) {
+  var rng = random.new(seed)
+  design = Design { chain: random_chain(edit rng), parts: random_parts(edit rng) }
+  expect Design.from_json(design.to_json()) == design
+}
+
+test "a group that can't be drawn is refused" {
+  group = each(
+    `"needed":3,"branches":[[{"block":"A"}],[{"block":"B"}]]`,
+    `"needed":0,"branches":[[{"block":"A"}],[{"block":"B"}]]`,
+    `"needed":1,"branches":[[{"block":"A"}],[]]`,
+    `"needed":1,"branches":[[{"block":"A"}]]`,
+  )
+  expect Design.from_json(`{"chain":[{"group":{` + group + `}}]}`) fails json.Error { .. }
+}
+
+test "impossible odds and misspelled fields are refused" {
+  part = each(`{"odds":1.5}`, `{"odds":-0.1}`, `{"suplies":["P"]}`)
+  expect Design.from_json(`{"parts":{"A":` + part + `}}`) fails json.Error { .. }
+}
+
+test "a file can't spell a part in two ways" {
+  expect Design.from_json(
+    `{"chain":[{"block":"Rx"}],"parts":{"A":{"supplies":["RX"]}}}`
+  ) fails BadName.spelled_twice("Rx", "RX")
+  expect Design.from_json(`{"chain":[{"block":"Rx "}]}`) fails BadName.malformed("Rx ")
+  expect Design.from_json(`{"chain":[{"block":""}]}`) fails BadName.malformed("")
+}
+
+test "a typed name means the same part whatever its case and spacing" {
+  design = Design { chain: [:block("OBC A")], parts: circled([("OBC A", "Énergie")]) }
+  expect design.resolve(each("obc a", "  Obc   A ", "OBC\u{a0}A")) == "OBC A"
+  expect design.resolve("éNERGIE") == "Énergie"
+  expect design.resolve(" obc  b") == "obc b"
+  expect design.resolve(each("", "  ", "a\x1bb")) is none
+}
+
+test "a tidy name stays as it is" (typed: Text) {
+  if tidy_name(typed) is some(name) { expect tidy_name(name) == name }
+}
+
+test "the parts in use are the blocks and all that powers them" {
+  known = circled([("b", "P"), ("P", "Sun"), ("Erased", "Q")])
+  expect Design { chain: drawn("(C | b) A C"), parts: known }.parts_in_use()
+    == ["A", "b", "C", "P", "Sun"]
+}
+
+expect example().parts_in_use().size == example().parts.size
