@@ -1,0 +1,46 @@
+// Keeps a design in its file.
+import io
+import ./design { BadName, Design }
+
+// `contents` is what the file held when this program last read or wrote it, or none if it was
+// missing.
+pub type DesignFile { pub readonly path: Path, contents: Frozen<List<u8>?> }
+
+pub data Problem { message: Text }
+
+// A missing file is an empty design. It isn't created until there's something to save.
+pub fn open(path: Path) -> (DesignFile, Design) {
+  contents = io.read(path) catch e {
+    if e.reason is :missing {
+      return (DesignFile { path, contents: Frozen.of(none) }, Design {})
+    }
+
+    fail Problem { message: "{e}" }
+  }
+
+  saved = Design.from_json(contents) catch e {
+    fail Problem { message: "{path.display()} isn't a valid design: {e}" }
+  }
+
+  (DesignFile { path, contents: Frozen.of(contents) }, saved)
+}
+
+pub fn DesignFile.exists(self) -> Bool { @contents.value is not none }
+
+// Fails if someone else has changed the file, since saving would erase their work.
+pub fn DesignFile.save(edit self, current: Design) {
+  text = current.to_json() catch _ { fail Problem { message: "its groups are nested too deeply" } }
+  io.update(@path, wait: 2s, found => {
+    if found is some(bytes) and bytes != text.bytes and not @held(bytes) {
+      fail Problem { message: "another program has changed the file" }
+    }
+
+    copy text.bytes
+  }) catch io.Error(e) {
+    fail Problem { message: "{e}" }
+  }
+
+  @contents = Frozen.of(text.into_bytes())
+}
+
+fn DesignFile.held(self, bytes: [u8]) -> Bool { @contents.value is some(known) and known == bytes }
