@@ -87,3 +87,10 @@ pub fn Selection.widened(self, root: [Stage]) -> Selection {
   if @is_whole_chain(root) and @parent() is some((outer, _)) { return outer }
   Selection { path: @path, start: 0, end: chain_at(root, @path).size }
 }
+
+// Whether a stage is selected, or is inside a group that is.
+pub fn Selection.covers(self, path: [Turn], at: Size) -> Bool {
+  if path.size < @path.size or path[..@path.size] != @path { return false }
+  stage = if path.get(@path.size) is some(turn) { turn.stage } else { at }
+  @start <= stage < @end
+}

@@ -1,0 +1,56 @@
+import random
+import extra/term_ui as ui
+import ./notation { circled, drawn, random_chain, random_parts }
+
+fn whole(picture: Picture) -> Frame {
+  var frame = Frame.new((picture.columns, picture.rows))
+  picture.paint(edit frame, Point { column: 0, row: 0 })
+  frame
+}
+
+fn rows_of(frame: Frame) -> List<Text> { frame.text().lines().map(line => Text(line.trim_end())) }
+
+fn shown(design: Design) -> List<Text> {
+  rows_of(whole(Picture.new(design, Selection.first_block(design.chain))))
+}
+
+test "branches hang below the first, and neighbors on one supply share a circle" {
+  circles = circled([("B", "P"), ("C", "P"), ("D", "Q"), ("D", "P")])
+  expect shown(Design { chain: drawn("A (B C | D 2(E | F | A))"), parts: circles }) == [
+    "          ╭╌╌╌P╌╌╌╮",
+    "IN─[A ]─┬─┼[B]─[C]┼────────────────┬─OUT",
+    "   ? ×2 │ ╰╌?╌╌╌?╌╯                │",
+    "        │ ╭P & Q╮                  │",
+    "        └─┼[D]──┼─┬─[E]──┬(2 of 3)─┘",
+    "          ╰╌?╌╌╌╯ │  ?   │",
+    "                  │      │",
+    "                  ├─[F]──┤",
+    "                  │  ?   │",
+    "                  │      │",
+    "                  └─[A ]─┘",
+    "                    ? ×2",
+  ]
+}
+
+test "a selected group is highlighted, with all that's in it" {
+  picture = Picture.new(Design { chain: drawn("A (B | (C | D)) E") }, Selection.of_stage([], 1))
+  expect ui.highlighted_text(whole(picture)).words().list() == ["[B]", "[C]", "[D]"]
+}
+
+test "a large drawing scrolls to the selection" {
+  wide = Design { chain: drawn("A B C D E F G H I J K L M") }
+  picture = Picture.new(wide, Selection.of_stage([], 6))
+  var frame = Frame.new((15, 3))
+  picture.paint(edit frame, picture.spots[0])
+  expect rows_of(frame)[1] == "◀─[F]─[G]─[H]─▶"
+}
+
+test "no block is drawn over" (seed: u64) {
+  var rng = random.new(seed)
+  random_design = Design { chain: random_chain(edit rng, 2), parts: random_parts(edit rng) }
+  text = shown(random_design).join("\n").replace(" ", "")
+  names = diagram.block_names(random_design.chain)
+  for name in names {
+    expect text.count("[{name}]") == names.count(other => other == name)
+  }
+}
