@@ -26,10 +26,10 @@ Options is cli.Cli { file as "FILE" }
 const time_to_stop = 5s
 
 // Takes over the terminal, runs the view until it ends, and then puts the terminal back.
-fn run_on_screen(edit app: App) -> ui.Ending {
+fn run_on_screen(edit app: App, title: Text) -> ui.Ending {
   (ending, received) = terminal.full_screen(time_to_stop, screen => with ScreenIo = screen.io() {
     ui.run(edit app, (edit draft, edit provider) => with ui.View = edit provider {
-      view.show(edit draft)
+      view.show(edit draft, title)
     })
   })
 
@@ -55,8 +55,10 @@ fn main() -> u8 {
     return 0
   }
 
-  var app = App.new()
-  ending = run_on_screen(edit app) catch e { return complain("can't use the terminal: {e}") }
+  var app = App.new(saved)
+  ending = run_on_screen(edit app, "{file.path.display()}") catch e {
+    return complain("can't use the terminal: {e}")
+  }
 
   // Save the user's work however it ended, but act on what they chose only after a quit.
   match ending {

@@ -15,10 +15,9 @@ with Env = FakeEnv.new(),
 test "q quits, and the terminal is put back" {
   // If the q were lost, the program would rightly keep running.
   run_as_written()
-  Stdin.after(1s, "+")
   Stdin.after(2s, "q")
   expect main() == 0 and Terminal.mode is :normal
-  expect Stdout.out.contains("Count")
+  expect Stdout.out.contains("0 single failures")
 }
 
 test "Ctrl-C isn't a success" {

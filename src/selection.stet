@@ -73,7 +73,7 @@ fn enter(root: [Stage], path: [Turn], at: Size, direction: Direction) -> Selecti
 }
 
 // With one more stage of the same chain, if there's one on that side.
-pub fn Selection.extended(self, root: [Stage], direction: Direction) -> Selection {
+pub fn Selection.extended(take self, root: [Stage], direction: Direction) -> Selection {
   if direction is :left and @start > 0 { return Selection { ..self, start: @start - 1 } }
   if direction is :right and @end < chain_at(root, @path).size {
     return Selection { ..self, end: @end + 1 }
@@ -83,7 +83,7 @@ pub fn Selection.extended(self, root: [Stage], direction: Direction) -> Selectio
 }
 
 // The whole branch, or if that's selected already, the group around it.
-pub fn Selection.widened(self, root: [Stage]) -> Selection {
+pub fn Selection.widened(take self, root: [Stage]) -> Selection {
   if @is_whole_chain(root) and @parent() is some((outer, _)) { return outer }
   Selection { path: @path, start: 0, end: chain_at(root, @path).size }
 }
