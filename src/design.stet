@@ -63,9 +63,10 @@ fn Design.known_names(self) -> Set<Name> {
 // The part that a typed name means. "obc  a" is the part "OBC A", if there's one already.
 pub fn Design.resolve(self, typed: Str) -> Name? {
   name = try tidy_name(typed)
-  key = unicode.name_key(name)
-  @known_names().into_list().first_where(known => unicode.name_key(known) == key) else name
+  @known_names().into_list().first_where(known => is_same_name(known, name)) else name
 }
+
+pub fn is_same_name(a: Name, b: Name) -> Bool { unicode.name_key(a) == unicode.name_key(b) }
 
 // Leaves one space between words and none around them. Returns none if that isn't a name.
 pub fn tidy_name(typed: Str) -> Name? {

@@ -1,6 +1,8 @@
 // A Session runs the view with no terminal.
 import extra/tui { Frame }
 import ./design { Design }
+import ./diagram { Group }
+import ./notation { drawn, written }
 
 const down = "\x1b[B"
 const right = "\x1b[C"
@@ -30,4 +32,82 @@ test "the example fits a small terminal, above its report" {
 
 test "the arrows and their letters move the selection" {
   expect ui.highlighted_text(example_after(each("{right}{down}", "lj"))).trim() == "[Rx B]"
+}
+
+fn after_typing(keys: Str) -> Tester {
+  var tester = Tester(Design {})
+  tester.press(keys)
+  tester
+}
+
+fn Tester.drawing(self) -> Text { written(@state.study.design.chain) }
+fn Tester.screen(edit self) -> Text { @press("").text() }
+
+fn Tester.failures(self) -> Text {
+  @state.study.findings.map(finding => finding.failure.names().join("+")).join(" ")
+}
+
+test "the report follows the drawing as it's made" {
+  var tester = after_typing("sA\rsB\r")
+  expect tester.failures() == "A B"
+  tester.press("pC\r")
+  expect tester.failures() == "A B+C"
+  tester.press("hgD\rE\r")
+  expect tester.drawing() == "2(A | D | E) (B | C)"
+  expect tester.screen().contains("0 single failures, 4 pairs")
+}
+
+test "a name that's typed again is the same part, and the prompt says so" {
+  var tester = after_typing("sClock\rpclo")
+  expect tester.screen().contains("A separate part from Clock.")
+  expect tester.press("CK").text().contains("The same part as Clock.")
+  tester.press("\r")
+  expect tester.drawing() == "(Clock | Clock)" and tester.failures() == "Clock"
+  expect after_typing("sA\rgGyro\rgyro\r").failures() == "Gyro"
+}
+
+test "a question takes every key until it's answered or canceled" {
+  var tester = after_typing("s\r")
+  expect tester.screen().contains("Type a name")
+  tester.press("qu\tx\rsB\x1b")
+  tester.press("sC\r")
+  expect tester.drawing() == "qux C" and not tester.session.has_quit()
+}
+
+test "a key that can't act says why" {
+  var tester = after_typing("p")
+  expect tester.screen().contains("Draw a block first")
+  expect tester.press("sA\rb").text().contains("isn't in a group")
+  expect not tester.press("l").text().contains("isn't in a group")
+}
+
+test "Shift and an arrow moves a block" {
+  expect after_typing("sA\rsB\r" + each("H", "\x1b[1;2D")).drawing() == "B A"
+}
+
+test "undo and redo bring back the drawing and its report" {
+  var tester = after_typing("sA\rpB\rxu")
+  expect tester.drawing() == "(A | B)" and tester.failures() == "A+B"
+  expect tester.press("uuu").text().contains("nothing to undo")
+  tester.press("UU")
+  expect tester.drawing() == "(A | B)"
+  expect tester.press("sC\rU").text().contains("nothing to redo")
+}
+
+test "the example never replaces a drawing" {
+  expect after_typing("e").state.study.design == design.example()
+  expect after_typing("sA\re").drawing() == "A"
+}
+
+test "groups can't be nested deeper than a file can hold" {
+  var chain = drawn("A")
+  for _ in 0..124 {
+    chain = [:group(Group { needed: 1, branches: [chain, drawn("B")] })]
+  }
+
+  var tester = Tester(Design { chain })
+  tester.press("gB\rC\r".repeat(6))
+  expect tester.press("gB\rC\r").text().contains("nested that deeply")
+  current = tester.state.study.design
+  expect Design.from_json(current.to_json()) == current
 }
