@@ -1,6 +1,7 @@
 // The state of the interface, and what the user can do to it. It knows nothing about the screen.
 import ./design { Design }
 import ./diagram { Name }
+import ./odds
 import ./report { Finding }
 import ./selection { Direction, Selection }
 import ./sheet { Refusal, Sheet }
@@ -27,6 +28,9 @@ pub type Question =
   | branch
   | second_of_three
   | third_of_three(second: Name)
+  | estimate(List<Name>)
+  | supply(List<Name>)
+  | rename(Name)
 
 data Version { design: Design, selected: Selection }
 
@@ -41,6 +45,8 @@ pub type App {
   // Why the last key did nothing.
   pub notice: Text = "",
   pub finding_row: Size = 0,
+  pub part_row: Size = 0,
+  pub readonly last_supply: Name? = none,
   past: List<Frozen<Version>> = [],
   undone: List<Frozen<Version>> = [],
 }
@@ -61,14 +67,26 @@ pub fn App.widen(edit self) { @selected = @selected.widened(@study.design.chain)
 
 fn App.tell(edit self, message: Str) { @notice = message }
 
+// The part that the cursor is on in the list of parts.
+pub fn App.chosen_part(self) -> Name? { try @study.parts_in_use.get(@part_row) }
+
+fn App.choose_part(edit self, name: Name) {
+  if @study.parts_in_use.find(name) is some(row) { @part_row = row }
+}
+
 fn App.version(self) -> Frozen<Version> {
   Frozen.of(Version { design: @study.design, selected: @selected })
 }
 
 fn App.show_version(edit self, take version: Version) {
+  chosen = @chosen_part()
   @selected = version.selected
   @study = Frozen.of(Study(version.design))
+  if chosen is some(name) { @choose_part(name) }
   @revision += 1
+
+  // After an undo, offering a supply that's gone would make a new part out of an old name.
+  if @last_supply is some(last) and not @study.parts_in_use.has(last) { @last_supply = none }
 }
 
 // Every change but undo and redo comes through here.
@@ -100,6 +118,25 @@ pub fn App.redraw(edit self, change: fn(edit Sheet) fails Refusal) {
   @commit(Design { chain: changed.root, parts: @study.design.parts }, changed.selected)
 }
 
+// The parts whose blocks are selected, each once.
+pub fn App.selected_parts(self) -> List<Name> {
+  Set.of(diagram.block_names(@selected.stages(@study.design.chain))).into_list()
+}
+
+fn App.annotate(edit self, change: fn(edit Design)) {
+  var changed = copy @study.design
+  change(edit changed)
+  @commit(changed, @selected)
+}
+
+pub fn App.uncircle(edit self, names: [Name]) { @annotate(changed => changed.uncircle(names)) }
+
+pub fn App.ask_rename(edit self, names: [Name]) {
+  [name] = names else return @tell("Select one part to rename.")
+  @ask(:rename(name))
+  @answer = name
+}
+
 // Opens the example, unless that would replace anything.
 pub fn App.open_example(edit self) {
   if @study.design != Design {} { return }
@@ -125,20 +162,74 @@ pub fn App.cancel(edit self) { @question = none }
 
 // If the answer is no good, the question stays open.
 pub fn App.submit(edit self) {
-  question = copy @question else return
-  name = @study.design.resolve(@answer) else return @tell("Type a name, or press Esc.")
-  @question = none
+  question = @question.take() else return
+  @apply_answer(question) catch bad {
+    @question = question
+    @tell(bad.reason)
+  }
+}
+
+data BadAnswer { reason: Text }
+
+const no_name = "Type a name, or press Esc."
+
+fn App.apply_answer(edit self, question: Question) {
   match question {
-    :after => @redraw(drawing => drawing.add_after(name))
-    :before => @redraw(drawing => drawing.add_before(name))
-    :substitute => @redraw(drawing => drawing.substitute(name))
-    :spare => @redraw(drawing => drawing.add_spare(name))
-    :branch => @redraw(drawing => drawing.add_branch(name))
-    :second_of_three => @ask(:third_of_three(name))
-    :third_of_three(second) => {
-      // The second isn't in the design yet, so `resolve` couldn't match its spelling.
-      third = if design.is_same_name(second, name) { second } else { name }
-      @redraw(drawing => drawing.make_two_of_three(second, third))
+    :after => @draw_answer((drawing, name) => drawing.add_after(name))
+    :before => @draw_answer((drawing, name) => drawing.add_before(name))
+    :substitute => @draw_answer((drawing, name) => drawing.substitute(name))
+    :spare => @draw_answer((drawing, name) => drawing.add_spare(name))
+    :branch => @draw_answer((drawing, name) => drawing.add_branch(name))
+    :second_of_three => @ask(:third_of_three(@named_part()))
+    :third_of_three(second) => @draw_answer((drawing, name) => {
+      // The second isn't in the design yet, so its spelling has to be matched here.
+      drawing.make_two_of_three(
+        second,
+        if design.is_same_name(second, name) { second } else { name },
+      )
+    })
+    :estimate(names) => @estimate(names)
+    :supply(names) => @circle(names)
+    :rename(name) => @rename(name)
+  }
+}
+
+fn App.named_part(self) -> Name {
+  @study.design.resolve(@answer) else fail BadAnswer { reason: no_name }
+}
+
+fn App.draw_answer(edit self, change: fn(edit Sheet, Name) fails Refusal) {
+  name = @named_part()
+  @redraw(drawing => change(edit drawing, name))
+}
+
+fn App.estimate(edit self, names: [Name]) {
+  estimate = odds.parse(@answer)
+  if estimate is none and @answer.trim() != "?" {
+    fail BadAnswer {
+      reason: "Give odds such as 2%, 0.02 or 1 in 50: either 0, or from 1e-12 to 1.",
     }
   }
+
+  @annotate(changed => changed.estimate(names, estimate))
+}
+
+fn App.circle(edit self, names: [Name]) {
+  if @answer.is_blank() and @last_supply is some(last) { @answer = last }
+  supply = @named_part()
+  if names == [supply] { fail BadAnswer { reason: "A part can't be its own supply." } }
+  @last_supply = supply
+  @annotate(changed => changed.circle(names, supply))
+}
+
+fn App.rename(edit self, from: Name) {
+  to = design.tidy_name(@answer) else fail BadAnswer { reason: no_name }
+  var changed = copy @study.design
+  changed.rename(from, to) catch taken {
+    fail BadAnswer { reason: "There's a part called {taken.name} already. To draw it here, use n." }
+  }
+
+  if @last_supply == from { @last_supply = to }
+  @commit(changed, @selected)
+  @choose_part(to)
 }

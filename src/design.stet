@@ -2,7 +2,8 @@
 import json { Json }
 import unicode
 import ./diagram { Chain, Name }
-import ./parts { Parts, lifelines }
+import ./odds { Odds }
+import ./parts { Part, Parts, lifelines }
 
 const example_json: [u8] = embed "example.json"
 
@@ -58,6 +59,50 @@ fn Design.known_names(self) -> Set<Name> {
   }
 
   names
+}
+
+pub fn Design.estimate(edit self, names: [Name], odds: Odds?) {
+  for name in names { @parts.get_or_insert(name, Part {}).odds = odds }
+}
+
+// A supply that's among the parts isn't made to power itself.
+pub fn Design.circle(edit self, names: [Name], supply: Name) {
+  for name in names {
+    if name != supply {
+      @parts.get_or_insert(name, Part {}).supplies.push_unique(supply)
+    }
+  }
+}
+
+pub fn Design.uncircle(edit self, names: [Name]) {
+  for name in names {
+    if edit @parts.get(name) is some(part) { part.supplies.clear() }
+  }
+}
+
+pub data NameTaken { name: Name }
+
+// Renames a part wherever it's drawn or is a supply. That never merges two parts: a name that's in
+// use is refused, and an erased part that had the name is forgotten.
+pub fn Design.rename(edit self, from: Name, to: Name) {
+  if @parts_in_use().first_where(name => name != from and is_same_name(name, to)) is some(name) {
+    fail NameTaken { name }
+  }
+
+  var kept = Parts()
+  for name, part in @parts {
+    if after_rename(name, from, to) is some(new_name) {
+      supplies = part.supplies.filter_map(supply => after_rename(supply, from, to))
+      kept[new_name] = Part { odds: part.odds, supplies }
+    }
+  }
+
+  @parts = kept
+  @chain = diagram.renamed(@chain, from, to)
+}
+
+fn after_rename(name: Name, from: Name, to: Name) -> Name? {
+  if name == from { to } else if is_same_name(name, to) { none } else { name }
 }
 
 // The part that a typed name means. "obc  a" is the part "OBC A", if there's one already.

@@ -49,3 +49,31 @@ test "the parts in use are the blocks and all that powers them" {
 }
 
 expect example().parts_in_use().size == example().parts.size
+
+test "a part is renamed as a block and as a supply" {
+  var design = Design { chain: drawn("A (P | A)"), parts: circled([("A", "P"), ("P", "Sun")]) }
+  design.rename("P", "Bus")
+  design.rename("A", "a")
+  expect design
+    == Design { chain: drawn("a (Bus | a)"), parts: circled([("a", "Bus"), ("Bus", "Sun")]) }
+}
+
+test "a rename never merges two parts" {
+  var design = Design {
+    chain: drawn("A B"),
+    parts: circled([("B", "P"), ("Old", "Q"), ("Older", "Old")]),
+  }
+
+  expect design.rename("A", each("b", "P")) fails NameTaken { .. }
+  design.rename("A", "OLD")
+  expect lifelines(design.parts, "OLD") == ["OLD"]
+  expect Design.from_json(design.to_json()) == design
+}
+
+test "a circle is drawn once, and never around its own supply" {
+  var design = Design { chain: drawn("A P") }
+  design.circle(["A", "P", "A"], "P")
+  expect design.parts == circled([("A", "P")])
+  design.uncircle(["A", "P"])
+  expect lifelines(design.parts, "A") == ["A"]
+}

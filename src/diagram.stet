@@ -43,3 +43,13 @@ pub fn block_names(chain: [Stage]) -> List<Name> {
 
   names
 }
+
+pub fn renamed(chain: [Stage], from: Name, to: Name) -> Chain {
+  chain.map(stage => match stage {
+    :block(name) => Stage.block(if name == from { to } else { name })
+    :group(group) => :group(Group {
+      needed: group.needed,
+      branches: group.branches.map(branch => renamed(branch, from, to)),
+    })
+  })
+}

@@ -49,6 +49,10 @@ pub fn percent_text(chance: Chance) -> Text {
   "{percent.to_fixed(places).without_trailing_zeros()}%"
 }
 
+pub fn estimate_text(estimate: Odds?) -> Text {
+  if estimate is some(known) { percent_text(alone(known)) } else { "?" }
+}
+
 // The same chance as "1 in 2,500", which is easier to compare when it's small.
 pub fn one_in_text(chance: Chance) -> Text {
   if chance == 0 { return "never" }

@@ -122,7 +122,7 @@ fn Painter.circle_style(edit self, label: Str) -> Style {
 
 // The part's odds, and how many times it's drawn if that's more than once.
 fn Painter.caption(self, name: Name) -> Text {
-  estimate = odds_of(@parts, name).map(known => odds.percent_text(odds.alone(known))) else "?"
+  estimate = odds.estimate_text(odds_of(@parts, name))
   if @times_drawn[name] > 1 { "{estimate} ×{@times_drawn[name]}" } else { estimate }
 }
 

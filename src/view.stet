@@ -1,9 +1,12 @@
 // What the screen shows, and what each key does.
-import unicode
 import extra/term_ui as ui
 import extra/tui { Key, Style }
-import ./app { App, Question }
+import ./app { App }
+import ./diagram { Name }
+import ./odds
+import ./parts
 import ./picture { Picture, Point }
+import ./prompt
 import ./report
 import ./selection { Direction }
 
@@ -33,11 +36,16 @@ pub fn show(edit state: App, title: Str) {
   })
 
   ui.panel(title, height: :fill, () => drawing(edit state))
-  ui.panel("Ends the service: {state.study.summary}", height: :percent(38), () => {
-    findings_list(edit state)
+  ui.row(height: :percent(38), () => {
+    ui.panel(
+      "Ends the service: {state.study.summary}",
+      width: :fill,
+      () => findings_list(edit state),
+    )
+    ui.panel("Parts", width: :percent(28), () => parts_list(edit state))
   })
 
-  if state.question is some(question) { return prompt(edit state, question) }
+  if state.question is some(question) { return prompt.show(edit state, question) }
   ui.label(state.notice, style: warning)
   ui.key_help()
   if ui.is_pressed(:char('u'), help: "undo") { state.undo() }
@@ -50,6 +58,7 @@ fn drawing(edit state: App) {
     if state.study.design.chain.is_empty() { welcome(edit state) } else { diagram_canvas(state) }
     selection_keys(edit state)
     drawing_keys(edit state)
+    part_keys(edit state, state.selected_parts())
   })
 }
 
@@ -102,50 +111,12 @@ fn drawing_keys(edit state: App) {
   }
 }
 
-fn question_text(question: Question) -> Text {
-  match question {
-    :after => "Next block in series:"
-    :before => "Block to put in front:"
-    :substitute => "Part to draw here instead:"
-    :spare => "Spare, in parallel:"
-    :branch => "Another branch for the group:"
-    :second_of_three => "Two of three must survive. The second:"
-    :third_of_three(_) => "Two of three must survive. The third:"
-  }
-}
-
-fn prompt(edit state: App, question: Question) {
-  ui.row(gap: 1, () => {
-    ui.label(question_text(question), style: Style { color: :cyan, bold: true })
-    if ui.text_input("answer", edit state.answer) { state.submit() }
-  })
-
-  ui.autofocus("answer")
-
-  if state.notice.is_empty() {
-    ui.label(name_hint(state), style: muted)
-  } else {
-    ui.label(state.notice, style: warning)
-  }
-
-  // Tab would take the focus away from a question that's still open.
-  ui.intercept_keys(event => {
-    if event is :key(:escape, _) { state.cancel() }
-    event is :key(:escape | :tab, _)
-  })
-}
-
-// A slip in a name would make one part look like two, so this says which it's going to be.
-fn name_hint(state: App) -> Text {
-  name = state.study.design.resolve(state.answer) else return "Enter accepts, and Esc cancels."
-  if state.study.parts_in_use.has(name) {
-    return "The same part as {name}. It fails everywhere at once."
-  }
-
-  similar = state.study.parts_in_use.filter(
-    known => unicode.name_key(known).contains(unicode.name_key(name))
-  )
-  if similar.is_empty() { "A separate part." } else { "A separate part from {similar.join(", ")}." }
+// These act on the selected blocks, or on the part that's chosen in the list.
+fn part_keys(edit state: App, names: [Name]) {
+  if ui.is_pressed(:char('o'), help: "odds") { state.ask(:estimate(names)) }
+  if ui.is_pressed(:char('c'), help: "circle") { state.ask(:supply(names)) }
+  if ui.is_pressed(:char('C')) { state.uncircle(names) }
+  if ui.is_pressed(:char('r')) { state.ask_rename(names) }
 }
 
 fn findings_list(edit state: App) {
@@ -157,4 +128,16 @@ fn findings_list(edit state: App) {
   })
 
   state.finding_row = row
+}
+
+fn parts_list(edit state: App) {
+  names = state.study.parts_in_use
+  row = ui.list("parts", names.size, state.part_row, at => ui.row(gap: 1, () => {
+    estimate = parts.odds_of(state.study.design.parts, names[at])
+    ui.label(names[at], width: :fill)
+    ui.label(odds.estimate_text(estimate), style: if estimate is none { warning } else { Style {} })
+  }))
+
+  state.part_row = row
+  if state.chosen_part() is some(name) { part_keys(edit state, [name]) }
 }

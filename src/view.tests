@@ -111,3 +111,37 @@ test "groups can't be nested deeper than a file can hold" {
   current = tester.state.study.design
   expect Design.from_json(current.to_json()) == current
 }
+
+test "circling both spares makes their supply a single failure" {
+  var tester = after_typing("sA\rpB\rcBus\r")
+  expect tester.failures() == "A+B A+Bus"
+  tester.press("kc\r")
+  expect tester.failures() == "Bus A+B"
+  tester.press("wC")
+  expect tester.failures() == "A+B"
+  expect tester.press("cbus\r").text().count("╭bus╮") == 2
+}
+
+test "a part keeps its odds and its supply when it's erased and drawn again" {
+  var tester = after_typing("sA\rsB\rcBus\ro2%\rxpb\r")
+  expect tester.failures() == "A+B A+Bus" and tester.screen().contains("╰2%╌╯")
+}
+
+test "odds reorder the report, and bad odds are asked for again" {
+  var tester = after_typing("sA\ro1%\rsB\ro1 in 10")
+  expect tester.screen().contains("That's 10%, or 1 in 10.")
+  tester.press("\r")
+  expect tester.failures() == "B A"
+  expect tester.press("ho5\r").text().contains("Give odds such as")
+  tester.press("0%\r")
+  expect tester.failures() == "A B"
+  tester.press("lo?\r")
+  expect tester.failures() == "B A" and tester.screen().contains("no estimate")
+}
+
+test "the list of parts reaches a supply, which has no block" {
+  var tester = after_typing("sA\rcP\r\t\t{down}o3%\rcSun\rr\x15Bus\r")
+  expect tester.failures() == "A Sun Bus"
+  expect tester.session.focused_name() == "parts" and tester.state.chosen_part() == "Bus"
+  expect tester.press("r\x15a\r").text().contains("a part called A already")
+}
