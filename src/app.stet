@@ -46,6 +46,8 @@ pub type App {
   pub notice: Text = "",
   pub finding_row: Size = 0,
   pub part_row: Size = 0,
+  // Which of an outage's stopped blocks is kept in view, counting from the break.
+  pub spot: Int = 0,
   pub readonly last_supply: Name? = none,
   past: List<Frozen<Version>> = [],
   undone: List<Frozen<Version>> = [],

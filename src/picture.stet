@@ -7,43 +7,73 @@ import extra/tui { Color, Frame, Style, display_width }
 import ./design { Design }
 import ./diagram { Group, Name, Stage }
 import ./odds
-import ./parts { Parts, odds_of, supplies_of }
+import ./outage { Outage }
+import ./parts { Parts, lifelines, odds_of, supplies_of }
 import ./selection { Selection, Turn }
 
 data Mark { column: Int, row: Int, text: Text, style: Style }
 
 pub data Point { column: Int, row: Int }
 
-// `spots` are the middles of the blocks that matter now, which are those that are selected.
+// `spots` are the middles of the blocks that matter now: those that are selected, or else those
+// that an outage has stopped, starting at the break.
 pub type Picture { marks: List<Mark>, columns: Int, rows: Int, pub readonly spots: List<Point> }
+
+// Whether a wire can be reached from IN during an outage. A dead one is dotted as well as dim, so
+// that the break shows without colors.
+table Signal | line: Str | style: Style {
+  idle       | "─"       | Style {}
+  live       | "─"       | Style { color: :green, bold: true }
+  dead       | "·"       | Style { dim: true }
+}
 
 // Where a piece of the drawing ends: the column after it, and the row below it.
 data Extent { right: Int, bottom: Int }
 
 const branch_rows = 3
+const failed_style = Style { color: :red, bold: true, reverse: true }
+const stopped_style = Style { color: :red, bold: true }
 const circle_colors: List<Color> = [:cyan, :magenta, :numbered(12), :numbered(208), :numbered(141)]
 
 type Painter {
   parts: read Parts,
-  selected: Selection,
-  selected_names: Set<Name>,
   times_drawn: Map<Name, Int>,
+  selected: Selection = Selection {},
+  selected_names: Set<Name> = Set(),
+  outage: Outage = Outage { failed: [], down: Set(), break_at: none },
+  // The state of the wire that's being drawn.
+  signal: Signal = :idle,
   // The circles' labels, in the order that they were given colors.
   circles: List<Text> = [],
   marks: List<Mark> = [],
   spots: List<Point> = [],
 }
 
-pub fn Picture.new(design: Design, selected: Selection) -> Picture {
+fn Painter.new(design: Design) -> Painter {
   var times_drawn = Map<Name, Int>()
   for name in diagram.block_names(design.chain) { times_drawn.increment(name) }
-  selected_names = Set.of(diagram.block_names(selected.stages(design.chain)))
-  var painter = Painter { parts: design.parts, selected, selected_names, times_drawn }
+  Painter { parts: design.parts, times_drawn }
+}
 
-  start = painter.put(0, 1, "IN", Style { bold: true })
-  extent = painter.chain(design.chain, [], start, 0)
-  columns = painter.put(extent.right, 1, "OUT", Style { bold: true })
-  Picture { marks: painter.marks, columns, rows: extent.bottom, spots: painter.spots }
+pub fn Picture.new(design: Design, selected: Selection) -> Picture {
+  selected_names = Set.of(diagram.block_names(selected.stages(design.chain)))
+  Painter { ..Painter(design), selected, selected_names }.finish(design.chain)
+}
+
+pub fn Picture.of_outage(design: Design, outage: Outage) -> Picture {
+  var picture = Painter { ..Painter(design), outage, signal: :live }.finish(design.chain)
+  ahead = diagram.block_names(design.chain[..(outage.break_at else 0)])
+  harmless = ahead.count(name => outage.down.has(name))
+  picture.spots = picture.spots[harmless..] + picture.spots[..harmless]
+  picture
+}
+
+fn Painter.finish(take self, root: [Stage]) -> Picture {
+  start = @put(0, 1, "IN", Style { ..@signal.style, bold: true })
+  extent = @chain(root, [], start, 0)
+  end_style = if @signal is :dead { failed_style } else { Style { ..@signal.style, bold: true } }
+  columns = @put(extent.right, 1, "OUT", end_style)
+  Picture { marks: @marks, columns, rows: extent.bottom, spots: @spots }
 }
 
 // Returns the column after the text.
@@ -53,7 +83,7 @@ fn Painter.put(edit self, column: Int, row: Int, text: Str, style: Style) -> ign
 }
 
 fn Painter.wire(edit self, from: Int, to: Int, row: Int) -> ignorable Int {
-  @put(from, row, "─".repeat(to - from), Style {})
+  @put(from, row, @signal.line.repeat(to - from), @signal.style)
 }
 
 // Neighbors that have the same supplies are drawn together, so that they share one circle.
@@ -99,7 +129,8 @@ fn Painter.circle(
   inner = max(names.sum(name => @block_width(name) + 1) - 1, display_width(label))
   var right = left
   if not label.is_empty() {
-    style = @circle_style(label)
+    color = @circle_color(label)
+    style = if @is_unpowered(names[0]) { stopped_style } else { Style { color } }
     @put(left, top, "╭{centered(label, inner, "╌")}╮", style)
     @put(left, top + 2, "╰{"╌".repeat(inner)}╯", style)
     @put(left + inner + 1, top + 1, "┼", style)
@@ -114,10 +145,16 @@ fn Painter.circle(
   if label.is_empty() { right } else { @wire(right, left + inner + 1, top + 1) + 1 }
 }
 
-fn Painter.circle_style(edit self, label: Str) -> Style {
+fn Painter.circle_color(edit self, label: Str) -> Color {
   @circles.push_unique(label)
   at = @circles.find(label) else panic("the label was just added")
-  Style { color: circle_colors[at % circle_colors.size] }
+  circle_colors[at % circle_colors.size]
+}
+
+fn Painter.is_unpowered(self, name: Name) -> Bool {
+  supplies_of(@parts, name).any(supply => {
+    lifelines(@parts, supply).any(needed => @outage.failed.has(needed))
+  })
 }
 
 // The part's odds, and how many times it's drawn if that's more than once.
@@ -132,17 +169,27 @@ fn Painter.block_width(self, name: Name) -> Int {
 
 fn Painter.block(edit self, name: Name, is_selected: Bool, left: Int, top: Int) -> Int {
   width = @block_width(name)
-  if is_selected {
+  is_down = @outage.down.has(name)
+  if is_selected or is_down {
     @spots.push(Point { column: left + width / 2, row: top + 1 })
+  }
+
+  caption = @caption(name)
+  @put(left + (width - display_width(caption)) / 2, top + 2, caption, Style { dim: true })
+  padded = centered(name, width - 2, " ")
+  if is_down {
+    @signal = :dead
+    style = if @outage.failed.has(name) { failed_style } else { stopped_style }
+    return @put(left, top + 1, "✗{padded}✗", style)
   }
 
   // The other places where a selected part is drawn stand out too.
   is_twin = not is_selected and @selected_names.has(name)
-  style = Style { bold: true, reverse: is_selected, underline: is_twin }
-  caption = @caption(name)
-  @put(left + (width - display_width(caption)) / 2, top + 2, caption, Style { dim: true })
-  @put(left, top + 1, "[{centered(name, width - 2, " ")}]", style)
+  @put(left, top + 1, "[{padded}]", Style { bold: true, reverse: is_selected, underline: is_twin })
 }
+
+// Where a branch's wire ends, and what it carries there.
+data BranchEnd { column: Int, row: Int, signal: Signal }
 
 fn Painter.group(
   edit self,
@@ -152,29 +199,39 @@ fn Painter.group(
   left: Int,
   top: Int,
 ) -> Extent {
-  // Each branch's wire: its row, and the column where it ends.
-  var ends = List<Point>(), bottom = top, join = left
+  entering = @signal
+  var ends = List<BranchEnd>(), bottom = top, join = left
   for branch, chain in group.branches {
+    @signal = entering
     extent = @chain(chain, path + [Turn { stage, branch }], left + 1, bottom)
-    ends.push(Point { column: extent.right, row: bottom + 1 })
+    ends.push(BranchEnd { column: extent.right, row: bottom + 1, signal: @signal })
     (join, bottom) = (max(join, extent.right), extent.bottom)
   }
 
-  for end in ends { @wire(end.column, join, end.row) }
-  @bus(ends, left, "├", "└")
-  @bus(ends, join, "┤", "┘")
+  for end in ends {
+    @signal = end.signal
+    @wire(end.column, join, end.row)
+  }
+
+  working = group.working_branches(@outage.down)
+  is_broken = working < group.needed
+  @signal = if is_broken { :dead } else { entering }
+  @bus(ends, left, "├", "└", entering.style)
+  @bus(ends, join, "┤", "┘", @signal.style)
   if group.needed == 1 { return Extent { right: join + 1, bottom } }
 
-  rule = "{group.needed} of {group.branches.size}"
-  Extent { right: @put(join + 1, top + 1, "({rule})", Style { color: :yellow }), bottom }
+  style = if is_broken { stopped_style } else { Style { color: :yellow } }
+  if working < group.branches.size { @put(join + 2, top + 2, "{working} left", style) }
+  rule = "({group.needed} of {group.branches.size})"
+  Extent { right: @put(join + 1, top + 1, rule, style), bottom }
 }
 
 // The upright line that joins one end of each branch.
-fn Painter.bus(edit self, ends: [Point], column: Int, tee: Str, corner: Str) {
-  @put(column, ends[0].row, "┬", Style {})
+fn Painter.bus(edit self, ends: [BranchEnd], column: Int, tee: Str, corner: Str, style: Style) {
+  @put(column, ends[0].row, "┬", style)
   for at in 1..ends.size {
-    for row in ends[at - 1].row + 1..ends[at].row { @put(column, row, "│", Style {}) }
-    @put(column, ends[at].row, if at == ends.size - 1 { corner } else { tee }, Style {})
+    for row in ends[at - 1].row + 1..ends[at].row { @put(column, row, "│", style) }
+    @put(column, ends[at].row, if at == ends.size - 1 { corner } else { tee }, style)
   }
 }
 

@@ -54,3 +54,26 @@ test "no block is drawn over" (seed: u64) {
     expect text.count("[{name}]") == names.count(other => other == name)
   }
 }
+
+test "an outage crosses out what has stopped, and the wire is dead from the break on" {
+  relay = design.example()
+  expect rows_of(whole(Picture.of_outage(relay, Outage(relay, ["Bus B", "Gyro 1"])))) == [
+    "               ╭Bus A╌╮             ╭Gyro PSU╮",
+    "IN─[Antenna]─┬─┼[Rx A]┼─[Clock]─┬─┬─┼✗Gyro 1✗┼·┬(2 of 3)·┬·[Amp]·······┬·OUT",
+    "     0.1%    │ ╰╌╌4%╌╌╯ 0.4% ×2 │ │ ╰╌╌╌6%╌╌╌╯ │ 1 left  │  8%         │",
+    "             │ ╭Bus B╌╮         │ │ ╭Gyro PSU╮ │         │             │",
+    "             └─┼✗Rx B✗┼·[Clock]·┘ ├─┼[Gyro 2]┼─┤         └·[Spare amp]·┘",
+    "               ╰╌╌4%╌╌╯ 0.4% ×2   │ ╰╌╌╌6%╌╌╌╯ │               8%",
+    "                                  │ ╭╌Bus B╌╌╮ │",
+    "                                  └─┼✗Gyro 3✗┼·┘",
+    "                                    ╰╌╌╌6%╌╌╌╯",
+  ]
+}
+
+test "OUT is cut off just when the service ends" (seed: u64) {
+  var rng = random.new(seed)
+  random_design = Design { chain: random_chain(edit rng, 2), parts: random_parts(edit rng) }
+  outage = Outage(random_design, ["A", "B"])
+  text = whole(Picture.of_outage(random_design, outage)).text()
+  expect text.contains("·OUT") == (outage.break_at is not none)
+}

@@ -4,6 +4,7 @@ import extra/tui { Key, Style }
 import ./app { App }
 import ./diagram { Name }
 import ./odds
+import ./outage { Outage }
 import ./parts
 import ./picture { Picture, Point }
 import ./prompt
@@ -55,7 +56,14 @@ pub fn show(edit state: App, title: Str) {
 
 fn drawing(edit state: App) {
   ui.control("drawing", height: :fill, _ => {
-    if state.study.design.chain.is_empty() { welcome(edit state) } else { diagram_canvas(state) }
+    if state.study.design.chain.is_empty() {
+      welcome(edit state)
+    } else if supposed_failure(state) is some(failed) {
+      outage_canvas(state, Outage(state.study.design, failed))
+    } else {
+      diagram_canvas(state)
+    }
+
     selection_keys(edit state)
     drawing_keys(edit state)
     part_keys(edit state, state.selected_parts())
@@ -80,6 +88,33 @@ fn diagram_canvas(state: App) {
     shown = Picture.new(state.study.design, state.selected)
     shown.paint(edit frame, shown.spots.first() else Point { column: 0, row: 0 })
   })
+}
+
+// The parts that are chosen in the list which has the focus.
+fn supposed_failure(state: App) -> List<Name>? {
+  if ui.has_focus("report") {
+    return (try state.study.findings.get(state.finding_row)).failure.names()
+  }
+
+  if ui.has_focus("parts") { return [try state.chosen_part()] }
+  none
+}
+
+fn outage_canvas(state: App, outage: Outage) {
+  ui.canvas((edit frame) => {
+    shown = Picture.of_outage(state.study.design, outage)
+    shown.paint(edit frame, shown.spots[state.spot.floor_mod(shown.spots.size)])
+  })
+
+  color: tui.Color = if outage.break_at is none { :green } else { :red }
+  ui.label(outage.description(), style: Style { color, bold: true }, align: :center)
+}
+
+// In a drawing that's larger than the screen, these go from one stopped block to the next.
+fn outage_keys(edit state: App) {
+  if ui.is_pressed(:left) { state.spot -= 1 }
+  if ui.is_pressed(:right) { state.spot += 1 }
+  if ui.is_pressed(:escape, help: "back") { ui.focus("drawing") }
 }
 
 fn selection_keys(edit state: App) {
@@ -127,7 +162,8 @@ fn findings_list(edit state: App) {
     ui.label(finding.cells(at + 1)[column], style: style, align: report_columns[column].align)
   })
 
-  state.finding_row = row
+  if row != state.finding_row { (state.finding_row, state.spot) = (row, 0) }
+  outage_keys(edit state)
 }
 
 fn parts_list(edit state: App) {
@@ -138,6 +174,7 @@ fn parts_list(edit state: App) {
     ui.label(odds.estimate_text(estimate), style: if estimate is none { warning } else { Style {} })
   }))
 
-  state.part_row = row
+  if row != state.part_row { (state.part_row, state.spot) = (row, 0) }
+  outage_keys(edit state)
   if state.chosen_part() is some(name) { part_keys(edit state, [name]) }
 }

@@ -145,3 +145,23 @@ test "the list of parts reaches a supply, which has no block" {
   expect tester.session.focused_name() == "parts" and tester.state.chosen_part() == "Bus"
   expect tester.press("r\x15a\r").text().contains("a part called A already")
 }
+
+test "selecting a finding shows its break, until Esc goes back to the drawing" {
+  var tester = Tester(design.example())
+  expect tester.press("\t").text().contains("Service ends if Gyro PSU fails.")
+  screen = tester.press("{down}{down}").text()
+  expect screen.count("✗Clock✗") == 2 and screen.contains("·OUT")
+  expect not tester.press("\x1b").text().contains("✗")
+}
+
+test "choosing a part shows whether its spare takes over" {
+  screen = example_after("\t\t").text()
+  expect screen.contains("Service continues if Amp fails.") and screen.contains("─OUT")
+}
+
+test "a break that's off the screen is scrolled to, and the arrows visit each stopped block" {
+  spacer = "(B | C | D) ".repeat(20)
+  var tester = Tester(Design { chain: drawn("(A | Near | C) {spacer} A (Far | C | D)") })
+  expect tester.press("\t").text().contains("[Far]")
+  expect tester.press(right).text().contains("[Near]")
+}
