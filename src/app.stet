@@ -44,6 +44,7 @@ pub type App {
   pub answer: Text = "",
   // Why the last key did nothing.
   pub notice: Text = "",
+  pub save_problem: Text? = none,
   pub finding_row: Size = 0,
   pub part_row: Size = 0,
   // Which of an outage's stopped blocks is kept in view, counting from the break.

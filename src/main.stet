@@ -9,8 +9,9 @@ import system
 import terminal
 import extra/term_ui as ui
 import ./app { App }
+import ./design { Design }
 import ./report
-import ./storage
+import ./storage { DesignFile }
 import ./view
 
 // Draws a spacecraft's equipment, and lists the failures that would end its service. The drawing
@@ -25,14 +26,35 @@ Options is cli.Cli { file as "FILE" }
 // How long the program has to finish after a signal such as SIGTERM.
 const time_to_stop = 5s
 
+const save_interval = 250ms
+
+// `saved_revision` is the revision of the design that the file holds.
+type State { app: App, file: DesignFile, saved_revision: Int = 0 }
+
+fn State.is_saved(self) -> Bool { @saved_revision == @app.revision }
+
+fn State.save(edit self) {
+  if @is_saved() { return }
+  @file.save(@app.study.design)
+  @saved_revision = @app.revision
+}
+
+// After a failure the user can go on drawing, and the save is tried again.
+fn autosave(edit state: State) {
+  if not state.is_saved() and ui.every("save", save_interval) {
+    state.app.save_problem = none
+    state.save() catch problem { state.app.save_problem = problem.message }
+  }
+}
+
 // Takes over the terminal, runs the view until it ends, and then puts the terminal back.
-fn run_on_screen(edit app: App, title: Text) -> ui.Ending {
+fn run_on_screen(edit state: State) -> ui.Ending {
+  options = ui.Options { uses_mouse: false, uses_alt: false }
   (ending, received) = terminal.full_screen(time_to_stop, screen => with ScreenIo = screen.io() {
-    ui.run(
-      edit app,
-      ui.Options { uses_mouse: false, uses_alt: false },
-      (edit draft, edit provider) => with ui.View = edit provider { view.show(edit draft, title) },
-    )
+    ui.run(edit state, options, (edit draft, edit provider) => with ui.View = edit provider {
+      view.show(edit draft.app, draft.file.path.display())
+      autosave(edit draft)
+    })
   })
 
   // If a signal stopped the program, it exits by that signal once main has returned.
@@ -42,29 +64,43 @@ fn run_on_screen(edit app: App, title: Text) -> ui.Ending {
 
 fn complain(message: Str) -> u8 { io.report(1, "failpaths: {system.unquoted_line(message)}") }
 
+fn edit_design(take file: DesignFile, take saved: Design) -> u8 {
+  var state = State { app: App.new(saved), file }
+  exit_code: u8 = {
+    match run_on_screen(edit state) {
+      :quit => 0
+      :interrupted => 130  // as a shell reports Ctrl-C
+    }
+  } catch e {
+    complain("can't use the terminal: {e}")
+  }
+
+  // The user's work is saved however the screen ended.
+  state.save() catch problem {
+    Console.print(state.app.study.design.to_json() catch _ {
+      panic("each edit was checked to fit a file")
+    })
+
+    return complain("the design isn't saved, so it's printed above: {problem.message}")
+  }
+
+  exit_code
+}
+
+fn print_report(file: DesignFile, saved: Design) -> u8 {
+  if not file.exists() { return complain("there's no file {file.path.display()}") }
+  io.write_stdout(report.as_text(report.findings(saved.chain, saved.parts))) catch e {
+    return complain("can't print the report: {e}")
+  }
+
+  0
+}
+
 fn main() -> u8 {
   options = cli.read<Options>("failpaths") catch e { return cli.report(e) }
   (file, saved) = storage.open(options.file?.path() else "satellite.json") catch e {
     return complain(e.message)
   }
 
-  if options.report {
-    if not file.exists() { return complain("there's no file {file.path.display()}") }
-    io.write_stdout(report.as_text(report.findings(saved.chain, saved.parts))) catch e {
-      return complain("can't print the report: {e}")
-    }
-
-    return 0
-  }
-
-  var app = App.new(saved)
-  ending = run_on_screen(edit app, "{file.path.display()}") catch e {
-    return complain("can't use the terminal: {e}")
-  }
-
-  // Save the user's work however it ended, but act on what they chose only after a quit.
-  match ending {
-    :quit => 0
-    :interrupted => 130  // as a shell reports Ctrl-C
-  }
+  if options.report { print_report(file, saved) } else { edit_design(file, saved) }
 }

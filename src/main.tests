@@ -1,8 +1,9 @@
 // These tests run the real main on a fake terminal. Time is simulated, so waiting takes no time.
 import sockets { FakeSignals }
 import system { FakeDisk, FakeEnv, FakeLog, FakeStdin, FakeStdout }
+import tasks
 import unix { FakeTerminal }
-import ./design
+import ./notation { written }
 
 with Env = FakeEnv.new(),
   Fs, Disk, FileInfo, FileControl = FakeDisk.new(),
@@ -76,4 +77,47 @@ test "a file that can't be read is left alone" {
   io.save("satellite.json", "not a design")
   expect main() == 1 and io.read_text("satellite.json") == "not a design"
   expect Log.lines.any(line => line.contains("isn't a valid design"))
+}
+
+fn saved_drawing() -> Text { written(storage.open("satellite.json").1.chain) }
+
+test "looking without drawing makes no file" {
+  run_as_written()
+  Stdin.after(1s, "l\tq")
+  expect main() == 0 and not io.exists("satellite.json")
+}
+
+test "a drawing is saved at q or Ctrl-C, and is there the next time" {
+  run_as_written()
+  Stdin.after(1s, "sA\r" + each("q", "\x03"))
+  _ = main()
+  Stdin.after(1s, "pB\rq")
+  expect main() == 0 and saved_drawing() == "(A | B)"
+}
+
+test "a drawing is saved at a signal" {
+  run_as_written()
+  Stdin.after(1s, "sA\r")
+  Signals.after(1100ms, each(:term, :hup))
+  _ = main()
+  expect saved_drawing() == "A"
+}
+
+test "each change is saved as she works, and another program's change isn't overwritten" {
+  run_as_written()
+  Stdin.after(1s, "sA\r")
+  Stdin.after(3s, "sB\r")
+  Stdin.after(5s, "q")
+  (exit_code, seen) = tasks.all(
+    () => main(),
+    () => {
+      _ = tasks.sleep(2s)
+      seen = saved_drawing()
+      io.save("satellite.json", `{"chain":[{"block":"Theirs"}]}`)
+      seen
+    },
+  )
+
+  expect seen == "A" and saved_drawing() == "Theirs" and exit_code == 1
+  expect Stdout.out.contains("Not saved: another program") and Stdout.out.contains(`"block": "B"`)
 }

@@ -36,6 +36,7 @@ pub fn show(edit state: App, title: Str) {
     false
   })
 
+  if state.save_problem is some(problem) { ui.label("Not saved: {problem}", style: warning) }
   ui.panel(title, height: :fill, () => drawing(edit state))
   ui.row(height: :percent(38), () => {
     ui.panel(
