@@ -45,6 +45,7 @@ pub type App {
   // Why the last key did nothing.
   pub notice: Text = "",
   pub save_problem: Text? = none,
+  pub shows_help: Bool = false,
   pub finding_row: Size = 0,
   pub part_row: Size = 0,
   // Which of an outage's stopped blocks is kept in view, counting from the break.

@@ -3,9 +3,10 @@ import extra/term_ui as ui
 import extra/tui { Key, Style }
 import ./app { App }
 import ./diagram { Name }
+import ./help
 import ./odds
 import ./outage { Outage }
-import ./parts
+import ./parts { Parts }
 import ./picture { Picture, Point }
 import ./prompt
 import ./report
@@ -48,11 +49,57 @@ pub fn show(edit state: App, title: Str) {
   })
 
   if state.question is some(question) { return prompt.show(edit state, question) }
-  ui.label(state.notice, style: warning)
-  ui.key_help()
-  if ui.is_pressed(:char('u'), help: "undo") { state.undo() }
+  status_line(state)
+  ui.label(key_summary(), style: muted)
+  if ui.is_pressed(:char('u')) { state.undo() }
   if ui.is_pressed(:char('U')) { state.redo() }
-  if ui.is_pressed(:char('q'), help: "quit") { ui.quit() }
+  if ui.is_pressed(:char('?')) { state.shows_help = true }
+  if ui.is_pressed(:char('q')) { ui.quit() }
+  if state.shows_help { help.show(edit state.shows_help) }
+}
+
+fn key_summary() -> Text {
+  keys = if ui.has_focus("report") {
+    "↑↓ show a break  ←→ scroll to it  Tab parts  Esc drawing"
+  } else if ui.has_focus("parts") {
+    "↑↓ try a failure  o odds  c circle  r rename  Esc drawing"
+  } else {
+    "s series  p spare  g 2 of 3  c circle  o odds  Tab report"
+  }
+
+  "{keys}  ? all keys  q quit"
+}
+
+fn status_line(state: App) {
+  if not state.notice.is_empty() { return ui.label(state.notice, style: warning) }
+  if ui.has_focus("report") { return ui.label(report_note(state)) }
+  names: List<Name> = if ui.has_focus("parts") and state.chosen_part() is some(name) {
+    [name]
+  } else {
+    state.selected_parts()
+  }
+
+  ui.label(match names {
+    [] => ""
+    [name] => part_description(state.study.design.parts, name)
+    else => "{names.size} parts: {names.join(", ")}"
+  })
+}
+
+fn report_note(state: App) -> Text {
+  if state.study.findings.first() is some(top) and top.chance is none {
+    "Failures that have no estimate come first, since they may be the worst."
+  } else {
+    "A pair's odds are its members' odds multiplied together."
+  }
+}
+
+// The drawing only shows a part's own supplies, so this names those further up too.
+fn part_description(known: Parts, name: Name) -> Text {
+  estimate = parts.odds_of(known, name).map(odds.exact_text) else "no estimate"
+  supplies = parts.lifelines(known, name).filter(other => other != name)
+  power = if supplies.is_empty() { "" } else { ", needs power from {supplies.join(" and ")}" }
+  "{name}: {estimate}{power}"
 }
 
 fn drawing(edit state: App) {
@@ -115,7 +162,7 @@ fn outage_canvas(state: App, outage: Outage) {
 fn outage_keys(edit state: App) {
   if ui.is_pressed(:left) { state.spot -= 1 }
   if ui.is_pressed(:right) { state.spot += 1 }
-  if ui.is_pressed(:escape, help: "back") { ui.focus("drawing") }
+  if ui.is_pressed(:escape) { ui.focus("drawing") }
 }
 
 fn selection_keys(edit state: App) {
@@ -131,10 +178,10 @@ fn selection_keys(edit state: App) {
 }
 
 fn drawing_keys(edit state: App) {
-  if ui.is_pressed(:char('s'), help: "series") { state.ask(:after) }
+  if ui.is_pressed(:char('s')) { state.ask(:after) }
   if ui.is_pressed(:char('S')) { state.ask(:before) }
-  if ui.is_pressed(:char('p'), help: "spare") { state.ask(:spare) }
-  if ui.is_pressed(:char('g'), help: "2 of 3") { state.ask(:second_of_three) }
+  if ui.is_pressed(:char('p')) { state.ask(:spare) }
+  if ui.is_pressed(:char('g')) { state.ask(:second_of_three) }
   if ui.is_pressed(:char('b')) { state.ask(:branch) }
   if ui.is_pressed(:char('n')) { state.ask(:substitute) }
   if ui.is_pressed(:char('+')) { state.redraw(sheet => sheet.change_needed(1)) }
@@ -149,8 +196,8 @@ fn drawing_keys(edit state: App) {
 
 // These act on the selected blocks, or on the part that's chosen in the list.
 fn part_keys(edit state: App, names: [Name]) {
-  if ui.is_pressed(:char('o'), help: "odds") { state.ask(:estimate(names)) }
-  if ui.is_pressed(:char('c'), help: "circle") { state.ask(:supply(names)) }
+  if ui.is_pressed(:char('o')) { state.ask(:estimate(names)) }
+  if ui.is_pressed(:char('c')) { state.ask(:supply(names)) }
   if ui.is_pressed(:char('C')) { state.uncircle(names) }
   if ui.is_pressed(:char('r')) { state.ask_rename(names) }
 }

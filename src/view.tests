@@ -1,4 +1,5 @@
 // A Session runs the view with no terminal.
+import random
 import extra/tui { Frame }
 import ./design { Design }
 import ./diagram { Group }
@@ -6,6 +7,7 @@ import ./notation { drawn, written }
 
 const down = "\x1b[B"
 const right = "\x1b[C"
+const arrows: List<Text> = ["\x1b[A", down, right, "\x1b[D"]
 
 type Tester { state: App, session: ui.Session }
 
@@ -164,4 +166,48 @@ test "a break that's off the screen is scrolled to, and the arrows visit each st
   var tester = Tester(Design { chain: drawn("(A | Near | C) {spacer} A (Far | C | D)") })
   expect tester.press("\t").text().contains("[Far]")
   expect tester.press(right).text().contains("[Near]")
+}
+
+expect example_after("l").text().contains("Rx A: 4%, needs power from Bus A and Battery")
+
+test "the help fits a small terminal, and takes the keys while it's open" {
+  var tester = Tester(design.example())
+  screen = tester.press("?x").text()
+  expect screen.contains("two must survive") and screen.contains("fail together")
+  expect not tester.press("q").text().contains("fail together") and not tester.session.has_quit()
+  expect tester.state.revision == 0
+}
+
+test "any keys, on a screen of any size, leave a design that saves and a report that fits it" (
+  seed: u64,
+) {
+  var rng = random.new(seed)
+  var tester = Tester(if rng.below(2) == 0 { design.example() } else { Design {} })
+  tester.session.resize((1 + rng.below(100), 1 + rng.below(30)))
+  keys = "hjkl[]wHJKL+-xxCuU\t\t\x1b".char_list()
+  questions = "sSpgbncor".char_list()
+  answers: List<Text> = [
+    "A",
+    "a ",
+    "B",
+    "Bus A",
+    "電池",
+    "e\u{301}",
+    "\u{301}",
+    "",
+    "5%",
+    "?",
+    "\x15C",
+  ]
+  for _ in 0..25 {
+    tester.press(match rng.below(5) {
+      0 | 1 => "{keys[rng.below(keys.size)]}"
+      2 => arrows[rng.below(arrows.size)]
+      else => "{questions[rng.below(questions.size)]}{answers[rng.below(answers.size)]}\r"
+    })
+  }
+
+  current = tester.state.study.design
+  expect Design.from_json(current.to_json()) == current
+  expect tester.state.study.findings == report.findings(current.chain, current.parts)
 }
