@@ -77,6 +77,10 @@ fn name_hint(state: App) -> Text {
     return "The same part as {name}. It fails everywhere at once."
   }
 
+  if state.study.design.parts.has(name) {
+    return "{name} was here before, and comes back with its odds and supplies."
+  }
+
   similar = state.study.parts_in_use.filter(
     known => unicode.name_key(known).contains(unicode.name_key(name))
   )

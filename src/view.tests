@@ -125,7 +125,9 @@ test "circling both spares makes their supply a single failure" {
 }
 
 test "a part keeps its odds and its supply when it's erased and drawn again" {
-  var tester = after_typing("sA\rsB\rcBus\ro2%\rxpb\r")
+  var tester = after_typing("sA\rsB\rcBus\ro2%\rxpb")
+  expect tester.screen().contains("B was here before")
+  tester.press("\r")
   expect tester.failures() == "A+B A+Bus" and tester.screen().contains("╰2%╌╯")
 }
 
