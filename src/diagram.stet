@@ -31,13 +31,40 @@ pub fn Group.working_branches(self, down: Set<Name>) -> Int {
   @branches.count(branch => branch.all(stage => stage.works(down)))
 }
 
+pub spec fn Stage.shows(self, name: Name) -> Bool {
+  match self {
+    :block(own) => own == name
+    :group(group) => group.branches.any(branch => branch.any(stage => stage.shows(name)))
+  }
+}
+
 // The name on each block, in the order that they're drawn. A part may appear several times.
 pub fn block_names(chain: [Stage]) -> List<Name> {
+  claim every name: Name {
+    if chain.any(stage => stage.shows(name)) { result.has(name) }
+  }
+
   var names = List<Name>()
-  for stage in chain {
+  for at, stage in chain {
+    invariant every name: Name {
+      if chain[..at].any(done => done.shows(name)) { names.has(name) }
+    }
+
     match stage {
       :block(name) => names.push(name)
-      :group(group) => for branch in group.branches { names.append(block_names(branch)) }
+      :group(group) => for index, branch in group.branches {
+        invariant every name: Name {
+          if chain[..at].any(done => done.shows(name)) { names.has(name) }
+        }
+
+        invariant every name: Name {
+          if group.branches[..index].any(done => done.any(inner => inner.shows(name))) {
+            names.has(name)
+          }
+        }
+
+        names.append(block_names(branch))
+      }
     }
   }
 

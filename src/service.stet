@@ -1,0 +1,30 @@
+// What it means for the service to end, in the spec's own terms. These definitions never run: the
+// analysis is proved against them, so read them to judge what's proved.
+//
+// Each takes two failed parts. For a single failure, pass the same name twice.
+import ./diagram { Name, Stage }
+import ./parts { Parts, relies_on }
+
+// A block goes by its name alone, so a part fails in every place where it's drawn.
+pub spec fn survives(stage: Stage, parts: Parts, first: Name, second: Name) -> Bool {
+  match stage {
+    :block(name) => not relies_on(parts, name, first) and not relies_on(parts, name, second)
+    :group(group) => group.branches.count(
+      branch => branch.all(inner => survives(inner, parts, first, second))
+    ) >= group.needed
+  }
+}
+
+pub spec fn carries(chain: [Stage], parts: Parts, first: Name, second: Name) -> Bool {
+  chain.all(stage => survives(stage, parts, first, second))
+}
+
+pub spec fn is_fatal_alone(chain: [Stage], parts: Parts, name: Name) -> Bool {
+  not carries(chain, parts, name, name)
+}
+
+pub spec fn is_fatal_pair(chain: [Stage], parts: Parts, first: Name, second: Name) -> Bool {
+  not carries(chain, parts, first, second)
+    and not is_fatal_alone(chain, parts, first)
+    and not is_fatal_alone(chain, parts, second)
+}
