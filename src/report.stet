@@ -1,7 +1,7 @@
 // Ranks the failures by the analyst's odds.
 import unicode
-import ./analysis { Failure }
-import ./diagram { Stage }
+import ./analysis { Failure, belongs }
+import ./diagram { Name, Stage }
 import ./odds { Chance }
 import ./parts { Parts, odds_of }
 
@@ -11,13 +11,46 @@ pub data Finding { failure: Failure, chance: Chance? }
 // Failures that can't be rated come first, since they may be the worst, and then the likeliest.
 // Ties go by the names and never by the drawing, so moving a block can't change the order.
 pub fn findings(chain: [Stage], parts: Parts) -> List<Finding> {
+  claim every failure: Failure {
+    result.any(finding => finding.failure == failure) == belongs(failure, chain, parts)
+  }
+
+  claim every finding in result { is_rated_right(finding, parts) }
+  claim every later in 0..result.size {
+    every earlier in 0..later {
+      if result[earlier].chance is some(higher) {
+        result[later].chance is some(lower) and lower <= higher
+      }
+    }
+  }
+
   var ranked = analysis.fatal_failures(chain, parts)
     .map(failure => Finding { failure, chance: chance_of(failure, parts) })
   ranked.sort_with(comes_before)
   ranked
 }
 
+// Her estimate in trillionths.
+spec fn estimated(parts: Parts, name: Name) -> Int? {
+  if parts.get(name) is some(part) and part.odds is some(estimate) { estimate.units } else { none }
+}
+
+spec fn is_rated_right(finding: Finding, parts: Parts) -> Bool {
+  factors: (Int?, Int?) = match finding.failure {
+    :single(name) => (estimated(parts, name), 1_000_000_000_000)
+    :pair(first, second) => (estimated(parts, first), estimated(parts, second))
+  }
+
+  if factors is (some(a), some(b)) {
+    finding.chance is some(chance) and chance == a * b
+  } else {
+    finding.chance is none
+  }
+}
+
 fn chance_of(failure: Failure, parts: Parts) -> Chance? {
+  claim is_rated_right(Finding { failure, chance: result }, parts)
+
   match failure {
     :single(name) => odds.alone(try odds_of(parts, name))
     :pair(first, second) => odds.together(try odds_of(parts, first), try odds_of(parts, second))

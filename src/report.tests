@@ -1,4 +1,3 @@
-import ./diagram { Name }
 import ./notation { drawn }
 import ./odds { Odds }
 import ./parts { Part }

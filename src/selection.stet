@@ -14,7 +14,17 @@ pub fn group_at(chain: [Stage], at: Size) -> Group {
   group
 }
 
+// What `chain_at` returns, and nothing for a path that leads nowhere.
+pub spec fn reached_by(root: [Stage], path: [Turn]) -> [Stage] {
+  [turn, ..] = path else return root
+  some(:group(group)) = root.get(turn.stage) else return []
+  branch = group.branches.get(turn.branch) else return []
+  reached_by(branch, path[1..])
+}
+
 pub fn chain_at(root: [Stage], path: [Turn]) -> [Stage] {
+  claim result == reached_by(root, path)
+
   [turn, ..] = path else return root
   :group(group) = root[turn.stage] else panic("a selection only turns at a group")
   chain_at(group.branches[turn.branch], path[1..])

@@ -1,6 +1,8 @@
 // The changes that can be made to a drawing, each of which acts on what's selected.
 import ./diagram { Chain, Group, Name, Stage }
-import ./selection { Direction, Selection, Turn, chain_at, group_at }
+import ./parts { Parts }
+import ./selection { Direction, Selection, Turn, chain_at, group_at, reached_by }
+import ./service { carries, survives }
 
 pub data Sheet { root: Chain, selected: Selection }
 
@@ -12,8 +14,17 @@ pub table Refusal | message: Str {
   no_room         | "It can't move that way without changing its connections."
 }
 
+// Whether the same failures end both, whatever the supplies are.
+pub spec fn fail_alike(a: [Stage], b: [Stage]) -> Bool {
+  every parts: Parts, first: Name, second: Name {
+    carries(a, parts, first, second) == carries(b, parts, first, second)
+  }
+}
+
 // The drawing with another chain in place of the one that `path` leads to.
 fn with_chain(root: [Stage], path: [Turn], take chain: Chain) -> Chain {
+  claim if fail_alike(chain, reached_by(root, path)) { fail_alike(result, root) }
+
   [turn, ..] = path else return chain
   group = group_at(root, turn.stage)
   var branches = copy group.branches, changed = copy root
@@ -120,6 +131,8 @@ pub fn Sheet.erase(edit self) {
 
 // Moves the selection along its chain, or moves its branch up or down its group.
 pub fn Sheet.shift(edit self, direction: Direction) {
+  claim fail_alike(@root, old @root)
+
   match direction {
     :left | :right => @shift_along(direction is :right)
     :up | :down => @shift_branch(direction is :down)
@@ -127,6 +140,8 @@ pub fn Sheet.shift(edit self, direction: Direction) {
 }
 
 fn Sheet.shift_along(edit self, is_forward: Bool) {
+  claim fail_alike(@root, old @root)
+
   Selection { path, start, end } = copy @selected
   chain = chain_at(@root, path)
   if is_forward and end < chain.size {
@@ -142,10 +157,14 @@ fn Sheet.shift_along(edit self, is_forward: Bool) {
 
 // The chain with the runs `start..middle` and `middle..end` in the other order.
 fn exchanged(chain: [Stage], start: Size, middle: Size, end: Size) -> Chain {
+  claim fail_alike(result, chain)
+
   chain[..start] + chain[middle..end] + chain[start..middle] + chain[end..]
 }
 
 fn Sheet.shift_branch(edit self, is_down: Bool) {
+  claim fail_alike(@root, old @root)
+
   (outer, branch) = @selected.parent() else fail Refusal.no_room
   var chain = copy chain_at(@root, outer.path)
   group = group_at(chain, outer.start)
