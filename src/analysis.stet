@@ -1,7 +1,9 @@
 // Finds every single failure and every pair that ends the service.
 //
-// Trying each pair would take a pass over the drawing for each. This takes one for each part: it
+// Trying each pair would take a pass over the drawing for each. This takes two for each part: it
 // fails that part, and works out in the same pass which other failures would then be fatal.
+part proofs/analysis
+
 import ./diagram { Group, Name, Stage }
 import ./parts { Parts, lifelines, relies_on }
 import ./service { carries, is_fatal_alone, is_fatal_pair, survives }
@@ -59,6 +61,7 @@ pub fn fatal_failures(chain: [Stage], parts: Parts) -> List<Failure> {
     needs.by_name[name] = needed
   }
 
+  // Only the suspects have to be tried.
   prove every other: Name, partner: Name {
     if not suspects.has(other) {
       carries(chain, parts, other, other)
@@ -77,8 +80,6 @@ pub fn fatal_failures(chain: [Stage], parts: Parts) -> List<Failure> {
 
     if chain_after(chain, needs, name) is :broken { singles.add(name) }
   }
-
-  prove every other: Name { singles.has(other) == is_fatal_alone(chain, parts, other) }
 
   var failures = List<Failure>()
   for first in suspects {
@@ -207,83 +208,4 @@ fn tally(edit counts: Map<Name, Int>, names: Set<Name>) {
   }
 
   for name in names { counts.get_or_insert(name, 0) += 1 }
-}
-
-// A part that no block relies on makes no difference, so only suspects have to be tried.
-proof fn chain_ignores(chain: [Stage], parts: Parts, other: Name, partner: Name) {
-  require every name: Name {
-    if chain.any(stage => stage.shows(name)) { not relies_on(parts, name, other) }
-  }
-
-  claim carries(chain, parts, other, other)
-  claim carries(chain, parts, other, partner) == carries(chain, parts, partner, partner)
-
-  prove every stage in chain {
-    survives(stage, parts, other, other)
-      and survives(stage, parts, other, partner) == survives(stage, parts, partner, partner)
-  } by {
-    stage_ignores(stage, parts, other, partner)
-  }
-}
-
-proof fn stage_ignores(stage: Stage, parts: Parts, other: Name, partner: Name) {
-  require every name: Name {
-    if stage.shows(name) { not relies_on(parts, name, other) }
-  }
-
-  claim survives(stage, parts, other, other)
-  claim survives(stage, parts, other, partner) == survives(stage, parts, partner, partner)
-
-  if stage is :group(group) {
-    prove every branch in group.branches {
-      carries(branch, parts, other, other)
-        and carries(branch, parts, other, partner) == carries(branch, parts, partner, partner)
-    } by {
-      chain_ignores(branch, parts, other, partner)
-    }
-  }
-}
-
-// The harm to rule out: two parts fail, in either order, the service ends, and the list gave no
-// warning of it.
-pub proof fn no_outage_is_a_surprise(chain: [Stage], parts: Parts, a: Name, b: Name) {
-  require not carries(chain, parts, a, b)
-
-  claim belongs(:single(a), chain, parts)
-    or belongs(:single(b), chain, parts)
-    or belongs(:pair(a, b), chain, parts)
-    or belongs(:pair(b, a), chain, parts)
-
-  prove every stage in chain { survives(stage, parts, a, b) == survives(stage, parts, b, a) } by {
-    order_is_ignored(stage, parts, a, b)
-  }
-}
-
-proof fn order_is_ignored(stage: Stage, parts: Parts, a: Name, b: Name) {
-  claim survives(stage, parts, a, b) == survives(stage, parts, b, a)
-
-  if stage is :group(group) {
-    prove every branch in group.branches {
-      carries(branch, parts, a, b) == carries(branch, parts, b, a)
-    } by {
-      prove every inner in branch {
-        survives(inner, parts, a, b) == survives(inner, parts, b, a)
-      } by {
-        order_is_ignored(inner, parts, a, b)
-      }
-    }
-  }
-}
-
-// The other harm: spares pass for independent, though every one of them relies on the same part.
-pub proof fn false_spares_are_exposed(chain: [Stage], parts: Parts, group: Group, common: Name) {
-  require chain.has(:group(group))
-  require every branch in group.branches {
-    any stage in branch { stage is :block(name) and relies_on(parts, name, common) }
-  }
-
-  claim belongs(:single(common), chain, parts)
-
-  prove every branch in group.branches { not carries(branch, parts, common, common) }
-  prove not survives(:group(group), parts, common, common)
 }

@@ -31,6 +31,7 @@ pub fn Group.working_branches(self, down: Set<Name>) -> Int {
   @branches.count(branch => branch.all(stage => stage.works(down)))
 }
 
+// Whether any block in this stage has that name.
 pub spec fn Stage.shows(self, name: Name) -> Bool {
   match self {
     :block(own) => own == name
@@ -45,26 +46,10 @@ pub fn block_names(chain: [Stage]) -> List<Name> {
   }
 
   var names = List<Name>()
-  for at, stage in chain {
-    invariant every name: Name {
-      if chain[..at].any(done => done.shows(name)) { names.has(name) }
-    }
-
+  for stage in chain {
     match stage {
       :block(name) => names.push(name)
-      :group(group) => for index, branch in group.branches {
-        invariant every name: Name {
-          if chain[..at].any(done => done.shows(name)) { names.has(name) }
-        }
-
-        invariant every name: Name {
-          if group.branches[..index].any(done => done.any(inner => inner.shows(name))) {
-            names.has(name)
-          }
-        }
-
-        names.append(block_names(branch))
-      }
+      :group(group) => for branch in group.branches { names.append(block_names(branch)) }
     }
   }
 

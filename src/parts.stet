@@ -1,5 +1,7 @@
 // What's known about each part, wherever it's drawn: its odds, and the supplies that circle it. A
 // supply is a part like any other, so it can be drawn as a block, or have a supply of its own.
+part proofs/parts
+
 import json { Json }
 import ./diagram { Name }
 import ./odds { Odds }
@@ -38,20 +40,15 @@ pub spec fn relies_on(parts: Parts, name: Name, other: Name) -> Bool {
 pub fn lifelines(parts: Parts, name: Name) -> List<Name> {
   claim every other: Name { result.has(other) == relies_on(parts, name, other) }
 
-  proof relies_on_itself(parts, name)
   var found: List<Name> = [name], visited = 0
   while visited < found.size {
-    invariant 0 <= visited <= found.size and found.has(name)
-    invariant every other in found { relies_on(parts, name, other) }
     invariant every at in 0..visited {
       every supply in supplies_of(parts, found[at]) { found.has(supply) }
     }
 
     powered = copy found[visited]
     supplies = supplies_of(parts, powered)
-    spec before = found
     for done, supply in supplies {
-      invariant before.is_prefix_of(found)
       invariant every other in found { relies_on(parts, name, other) }
       invariant every earlier in supplies[..done] { found.has(earlier) }
 
@@ -73,51 +70,4 @@ pub fn lifelines(parts: Parts, name: Name) -> List<Name> {
   }
 
   found
-}
-
-proof fn relies_on_itself(parts: Parts, name: Name) {
-  claim relies_on(parts, name, name)
-
-  feeding_is_reliance(parts, name, name, Hops { count: 0 })
-}
-
-proof fn feeding_is_reliance(parts: Parts, supply: Name, name: Name, hops: Hops) {
-  require feeds(parts, supply, name, hops.count)
-
-  claim relies_on(parts, name, supply)
-}
-
-proof fn relies_on_supply(parts: Parts, name: Name, powered: Name, supply: Name) {
-  require relies_on(parts, name, powered), supplies_of(parts, powered).has(supply)
-
-  claim relies_on(parts, name, supply)
-
-  prove every hops: Hops {
-    if feeds(parts, powered, name, hops.count) { relies_on(parts, name, supply) }
-  } by {
-    prove feeds(parts, powered, name, max(hops.count, 0))
-    feeding_is_reliance(parts, supply, name, Hops { count: max(hops.count, 0) + 1 })
-  }
-}
-
-// A list that has a part, and the supplies of all that it has, has everything that feeds that part.
-proof fn nothing_is_missed(parts: Parts, found: [Name], supply: Name, name: Name, hops: Int) {
-  require found.has(name)
-  require every powered, part in parts {
-    if found.has(powered) {
-      every next in part.supplies { found.has(next) }
-    }
-  }
-
-  decreases max(hops, 0)
-
-  claim if feeds(parts, supply, name, hops) { found.has(supply) }
-
-  if hops > 0 {
-    prove every between, _ in parts {
-      if feeds(parts, between, name, hops - 1) { found.has(between) }
-    } by {
-      nothing_is_missed(parts, found, between, name, hops - 1)
-    }
-  }
 }
