@@ -73,6 +73,8 @@ pub fn Sheet.add_spare(edit self, name: Name) {
   }
 
   if joins { return @add_branch(name) }
+
+  // allow(slow-guard): it looks at one group, once for each edit.
   @replace_by_group(Group { needed: 1, branches: [copy @stages(), [:block(name)]] }, 1)
 }
 
@@ -80,6 +82,8 @@ pub fn Sheet.add_spare(edit self, name: Name) {
 pub fn Sheet.make_two_of_three(edit self, second: Name, third: Name) {
   if @root.is_empty() { fail Refusal.nothing_drawn }
   branches: List<Chain> = [copy @stages(), [:block(second)], [:block(third)]]
+
+  // allow(slow-guard): it looks at one group, once for each edit.
   @replace_by_group(Group { needed: 2, branches }, 2)
 }
 
@@ -95,6 +99,8 @@ pub fn Sheet.add_branch(edit self, name: Name) {
   (place, group) = @nearest_group() else fail Refusal.not_in_group
   @selected = place
   added: Chain = [:block(name)]
+
+  // allow(slow-guard): it looks at one group, once for each edit.
   @replace_by_group(Group { ..group, branches: group.branches + [added] }, group.branches.size)
 }
 
@@ -120,6 +126,8 @@ pub fn Sheet.erase(edit self) {
     @selected = outer
     if branches.size == 1 { return @replace(branches[0]) }
     needed = min(group.needed, branches.size)
+
+    // allow(slow-guard): it looks at one group, once for each edit.
     return @replace_by_group(Group { needed, branches }, max(branch - 1, 0))
   }
 

@@ -1,0 +1,47 @@
+#!/usr/bin/env python3
+"""Runs the built program's report on designs of 1,000 blocks, whose answers are known."""
+import json
+import os
+import subprocess
+
+UNITS = 500
+
+
+def block(unit, side):
+    return {"block": f"{side}{unit}"}
+
+
+def group(needed, branches):
+    return {"group": {"needed": needed, "branches": branches}}
+
+
+def check(chain, singles, pairs):
+    parts = {
+        f"{side}{unit}": {"odds": (unit % 17 + 1) / 1000, "supplies": [f"Bus {side}"]}
+        for unit in range(UNITS)
+        for side in "AB"
+    }
+    parts.update({f"Bus {side}": {"odds": 0.005} for side in "AB"})
+    with open("large.json", "w") as file:
+        json.dump({"chain": chain, "parts": parts}, file)
+
+    command = [os.environ["PROGRAM"], "large.json", "--report"]
+    lines = subprocess.run(command, check=True, capture_output=True, text=True).stdout.splitlines()
+    assert lines[0].endswith(f": {singles} single failures, {pairs:,} pairs"), lines[0]
+
+    rows = lines[3:]
+    assert len({row.split("  ")[-1].strip() for row in rows}) == len(rows) == singles + pairs
+    percentages = [float(row.split()[2].rstrip("%")) for row in rows]
+    assert percentages == sorted(percentages, reverse=True)
+
+
+# Each unit has its own spare: it pairs with that, and with the other side's bus.
+check([group(1, [[block(unit, side)] for side in "AB"]) for unit in range(UNITS)], 0, 3 * UNITS + 1)
+
+# Two long strings: anything on one side pairs with anything on the other.
+strings = [[block(unit, side) for unit in range(UNITS)] for side in "AB"]
+check([group(1, strings)], 0, (UNITS + 1) ** 2)
+
+# All but one must survive: every two blocks are a pair, and each bus is fatal alone.
+voters = [[block(unit, side)] for unit in range(UNITS) for side in "AB"]
+check([group(len(voters) - 1, voters)], 2, len(voters) * (len(voters) - 1) // 2)
