@@ -15,3 +15,23 @@
 5. Moving blocks without changing their connections or groups never changes the results.
 6. The report puts likelier failures before less likely ones, by my odds.
 7. I don't lose my drawing, and a file that the program can't read is never overwritten.
+
+## Other rules
+- Names that differ only in case or spacing are the same part. A file that spells one in two ways is
+  refused.
+- A circle belongs to the part and not to one block, so it appears wherever that part is drawn.
+- Failures are taken to be independent, and odds are for the part's own failure, without its supply's.
+- Odds are kept to twelve decimal places. Odds that would round to zero are refused, and a failure
+  whose odds are zero is still listed.
+- At equal odds, single failures come before pairs, and then they go by name.
+- The program lays the drawing out. Moving a block means changing its place in its chain, or its
+  branch's place in its group.
+- A spare for one member of a two-of-three group backs up that member. It isn't a fourth member.
+- Erasing a whole branch removes it, and leaves no bare wire. The group needs as many branches as
+  before, or all that are left if that's fewer. A group with one branch left becomes that branch.
+- An erased part keeps its odds and supplies, in the file too, and has them again if it's redrawn.
+- A rename never merges two parts, so a name that's in use is refused.
+- An empty drawing has no failures. `--report` on a missing file is an error.
+- If another program has changed the file, or it can't be written, the screen says "Not saved". If
+  that's still so at the end, the design is printed to the terminal and the exit code is 1.
+- An edit is refused if it would nest groups more than 127 deep, which a file can't hold.
