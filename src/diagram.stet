@@ -1,6 +1,8 @@
 // The drawing: a chain of stages from IN to OUT, each of which is a block or a group of branches.
 // It holds no positions, so where a block appears on the screen can't affect any result.
 import json { Json }
+import ./parts { Parts, relies_on }
+import ./service { carries, survives }
 
 // A part is known by its name, so blocks that have the same name are the same part.
 pub type Name = Text
@@ -20,7 +22,20 @@ pub data Group { needed: Int, branches: List<Chain> }
       and branches.all(branch => not branch.is_empty()),
     "a group has two or more branches, none empty, and needs between one and all of them"
 
+// Whether the blocks of this stage that are down are just those that rely on `a` or `b`.
+spec fn Stage.is_hit_by(self, down: Set<Name>, parts: Parts, a: Name, b: Name) -> Bool {
+  every name: Name {
+    if @shows(name) {
+      down.has(name) == (relies_on(parts, name, a) or relies_on(parts, name, b))
+    }
+  }
+}
+
 pub fn Stage.works(self, down: Set<Name>) -> Bool {
+  claim every parts: Parts, a: Name, b: Name {
+    if @is_hit_by(down, parts, a, b) { result == survives(self, parts, a, b) }
+  }
+
   match self {
     :block(name) => not down.has(name)
     :group(group) => group.working_branches(down) >= group.needed
@@ -28,6 +43,12 @@ pub fn Stage.works(self, down: Set<Name>) -> Bool {
 }
 
 pub fn Group.working_branches(self, down: Set<Name>) -> Int {
+  claim every parts: Parts, a: Name, b: Name {
+    if Stage.group(self).is_hit_by(down, parts, a, b) {
+      result == @branches.count(branch => carries(branch, parts, a, b))
+    }
+  }
+
   @branches.count(branch => branch.all(stage => stage.works(down)))
 }
 
@@ -41,9 +62,7 @@ pub spec fn Stage.shows(self, name: Name) -> Bool {
 
 // The name on each block, in the order that they're drawn. A part may appear several times.
 pub fn block_names(chain: [Stage]) -> List<Name> {
-  claim every name: Name {
-    if chain.any(stage => stage.shows(name)) { result.has(name) }
-  }
+  claim every name: Name { result.has(name) == chain.any(stage => stage.shows(name)) }
 
   var names = List<Name>()
   for stage in chain {

@@ -77,3 +77,16 @@ test "OUT is cut off just when the service ends" (seed: u64) {
   text = whole(Picture.of_outage(random_design, outage)).text()
   expect text.contains("·OUT") == (outage.break_at is not none)
 }
+
+test "an outage crosses out each block that has stopped, and no other" (seed: u64) {
+  var rng = random.new(seed)
+  random_design = Design { chain: random_chain(edit rng, 2), parts: random_parts(edit rng) }
+  outage = Outage(random_design, ["A", "B"])
+  text = whole(Picture.of_outage(random_design, outage)).text().replace(" ", "")
+  names = diagram.block_names(random_design.chain)
+  for name in names {
+    times_drawn = names.count(other => other == name)
+    expect (text.count("✗{name}✗"), text.count("[{name}]"))
+      == if outage.down.has(name) { (times_drawn, 0) } else { (0, times_drawn) }
+  }
+}

@@ -158,6 +158,16 @@ test "selecting a finding shows its break, until Esc goes back to the drawing" {
   expect not tester.press("\x1b").text().contains("✗")
 }
 
+test "every row of the report shows its own break" {
+  var tester = Tester(design.example())
+  var screen = tester.press("\t").text()
+  for finding in copy tester.state.study.findings {
+    expect screen.contains("Service ends if {finding.failure.names().join(" and ")} fail")
+    expect screen.contains("·OUT")
+    screen = tester.press(down).text()
+  }
+}
+
 test "choosing a part shows whether its spare takes over" {
   screen = example_after("\t\t").text()
   expect screen.contains("Service continues if Amp fails.") and screen.contains("─OUT")
