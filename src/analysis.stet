@@ -45,6 +45,7 @@ spec fn Condition.is_broken_by(self, name: Name) -> Bool {
 
 pub fn fatal_failures(chain: [Stage], parts: Parts) -> List<Failure> {
   claim every failure: Failure { result.has(failure) == belongs(failure, chain, parts) }
+  claim result.all_distinct(failure => failure)
 
   var needs = Needs { parts }, suspects = Set<Name>()
   names = diagram.block_names(chain)
@@ -90,6 +91,8 @@ pub fn fatal_failures(chain: [Stage], parts: Parts) -> List<Failure> {
           and not _rest.has(failure.lead()))
     }
 
+    invariant failures.all_distinct(failure => failure)
+
     failures.append(led_by(first, chain, needs, singles))
   }
 
@@ -112,6 +115,8 @@ fn led_by(first: Name, chain: [Stage], needs: Needs, singles: Set<Name>) -> List
     result.has(failure) == (failure.lead() == first and belongs(failure, chain, needs.parts))
   }
 
+  claim result.all_distinct(failure => failure)
+
   :working(fatal) = chain_after(chain, needs, first) else return [:single(first)]
   var pairs = List<Failure>()
   for second in fatal {
@@ -124,6 +129,8 @@ fn led_by(first: Name, chain: [Stage], needs: Needs, singles: Set<Name>) -> List
           and not _rest.has(b)
           and not singles.has(b))
     }
+
+    invariant pairs.all_distinct(failure => failure)
 
     if first < second and not singles.has(second) { pairs.push(:pair(first, second)) }
   }

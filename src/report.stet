@@ -1,9 +1,12 @@
 // Ranks the failures by the analyst's odds.
+part proofs/report
+
 import unicode
 import ./analysis { Failure, belongs }
 import ./diagram { Name, Stage }
 import ./odds { Chance }
 import ./parts { Parts, odds_of }
+import ./service { fail_alike }
 
 // `chance` is none if a member has no estimate.
 pub data Finding { failure: Failure, chance: Chance? }
@@ -24,10 +27,28 @@ pub fn findings(chain: [Stage], parts: Parts) -> List<Finding> {
     }
   }
 
+  // No failure is listed twice, and ties have just one order.
+  claim result.all_distinct(finding => finding.failure)
+  claim every later in 0..result.size {
+    every earlier in 0..later {
+      if result[earlier].chance == result[later].chance {
+        tie_key(result[earlier].failure) < tie_key(result[later].failure)
+      }
+    }
+  }
+
   var ranked = analysis.fatal_failures(chain, parts)
     .map(failure => Finding { failure, chance: chance_of(failure, parts) })
   ranked.sort_with(comes_before)
   ranked
+}
+
+// At equal odds, single failures come before pairs, and then they go by name.
+spec fn tie_key(failure: Failure) -> (Int, Name, Name) {
+  match failure {
+    :single(name) => (1, name, name)
+    :pair(first, second) => (2, first, second)
+  }
 }
 
 // Her estimate in trillionths.

@@ -28,3 +28,10 @@ pub spec fn is_fatal_pair(chain: [Stage], parts: Parts, first: Name, second: Nam
     and not is_fatal_alone(chain, parts, first)
     and not is_fatal_alone(chain, parts, second)
 }
+
+// Whether the same failures end both, whatever the supplies are.
+pub spec fn fail_alike(a: [Stage], b: [Stage]) -> Bool {
+  every parts: Parts, first: Name, second: Name {
+    carries(a, parts, first, second) == carries(b, parts, first, second)
+  }
+}

@@ -1,8 +1,7 @@
 // The changes that can be made to a drawing, each of which acts on what's selected.
 import ./diagram { Chain, Group, Name, Stage }
-import ./parts { Parts }
 import ./selection { Direction, Selection, Turn, chain_at, group_at, reached_by }
-import ./service { carries, survives }
+import ./service { fail_alike }
 
 pub data Sheet { root: Chain, selected: Selection }
 
@@ -12,13 +11,6 @@ pub table Refusal | message: Str {
   needs_one       | "A group needs at least one branch."
   needs_all       | "That group already needs every branch."
   no_room         | "It can't move that way without changing its connections."
-}
-
-// Whether the same failures end both, whatever the supplies are.
-pub spec fn fail_alike(a: [Stage], b: [Stage]) -> Bool {
-  every parts: Parts, first: Name, second: Name {
-    carries(a, parts, first, second) == carries(b, parts, first, second)
-  }
 }
 
 // The drawing with another chain in place of the one that `path` leads to.
