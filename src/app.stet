@@ -13,8 +13,13 @@ pub type Study {
   pub readonly summary: Text,
   pub readonly parts_in_use: List<Name>,
 }
+  claim @findings == report.findings(@design.chain, @design.parts)
+  claim @summary == report.summary(@findings)
+  claim @parts_in_use == @design.parts_in_use()
 
 fn Study.new(take design: Design) -> Study {
+  claim identical(result.design, design)
+
   findings = report.findings(design.chain, design.parts)
   Study { summary: report.summary(findings), findings, parts_in_use: design.parts_in_use(), design }
 }
@@ -53,6 +58,29 @@ pub type App {
   pub readonly last_supply: Name? = none,
   past: List<Frozen<Version>> = [],
   undone: List<Frozen<Version>> = [],
+}
+  // Saving goes by the revision, so the design never changes without a new one.
+  claim every method {
+    @revision > old @revision or (@revision == old @revision and identical(@study, old @study))
+  }
+
+  // Every change can be undone, and nothing else disturbs the history.
+  claim every method except [undo, redo, show_version] {
+    identical((@study, @past, @undone), (old @study, old @past, old @undone))
+      or (is_pushed(@past, old @past, old @study.design, old @selected) and @undone.is_empty())
+  }
+
+// Whether `stack` is `below`, with exactly this design and selection on top.
+spec fn is_pushed(
+  stack: [Frozen<Version>],
+  below: [Frozen<Version>],
+  design: Design,
+  selected: Selection,
+) -> Bool {
+  stack.last() is some(top)
+    and identical(stack[..stack.size - 1], below)
+    and identical(top.design, design)
+    and top.selected == selected
 }
 
 pub fn App.new(take design: Design) -> App {
@@ -95,6 +123,10 @@ fn App.show_version(edit self, take version: Version) {
 
 // Every change but undo and redo comes through here.
 fn App.commit(edit self, take design: Design, take selected: Selection) {
+  claim if design != old @study.design and design.to_json() returns _ {
+    identical(@study.design, design) and @selected == selected
+  }
+
   if design == @study.design { return }
   _ = design.to_json() catch _ { return @tell("A file can't hold groups nested that deeply.") }
   @past.push(@version())
@@ -103,12 +135,26 @@ fn App.commit(edit self, take design: Design, take selected: Selection) {
 }
 
 pub fn App.undo(edit self) {
+  claim if old @past.size == 0 {
+    identical(self, App { ..old self, notice: @notice })
+  } else {
+    is_pushed(old @past, @past, @study.design, @selected)
+      and is_pushed(@undone, old @undone, old @study.design, old @selected)
+  }
+
   earlier = @past.pop() else return @tell("There's nothing to undo.")
   @undone.push(@version())
   @show_version(earlier.value)
 }
 
 pub fn App.redo(edit self) {
+  claim if old @undone.size == 0 {
+    identical(self, App { ..old self, notice: @notice })
+  } else {
+    is_pushed(old @undone, @undone, @study.design, @selected)
+      and is_pushed(@past, old @past, old @study.design, old @selected)
+  }
+
   later = @undone.pop() else return @tell("There's nothing to redo.")
   @past.push(@version())
   @show_version(later.value)

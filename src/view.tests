@@ -96,6 +96,42 @@ test "undo and redo bring back the drawing and its report" {
   expect tester.press("sC\rU").text().contains("nothing to redo")
 }
 
+test "u goes back through every kind of change, and U forward again" {
+  var tester = Tester(Design {}), files: List<Text> = [Design {}.to_json()]
+  changes: List<Text> = [
+    "e",
+    "sA\r",
+    "SB\r",
+    "L",
+    "pC\r",
+    "bD\r",
+    "+",
+    "K",
+    "gE\rF\r",
+    "nG\r",
+    "o2%\r",
+    "cP\r",
+    "r\x15H\r",
+    "C",
+    "x",
+  ]
+  for keys in changes {
+    tester.press(keys)
+    expect not files.has(tester.state.study.design.to_json())
+    files.push(tester.state.study.design.to_json())
+  }
+
+  for file in reverse files {
+    expect tester.state.study.design.to_json() == file
+    tester.press("u")
+  }
+
+  for file in files {
+    expect tester.state.study.design.to_json() == file
+    tester.press("U")
+  }
+}
+
 test "the example never replaces a drawing" {
   expect after_typing("e").state.study.design == design.example()
   expect after_typing("sA\re").drawing() == "A"
