@@ -127,7 +127,12 @@ fn App.commit(edit self, take design: Design, take selected: Selection) {
     identical(@study.design, design) and @selected == selected
   }
 
-  if design == @study.design { return }
+  // Moving a block past one that's just like it changes only the selection.
+  if design == @study.design {
+    @selected = selected
+    return
+  }
+
   _ = design.to_json() catch _ { return @tell("A file can't hold groups nested that deeply.") }
   @past.push(@version())
   @undone.clear()

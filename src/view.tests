@@ -87,6 +87,11 @@ test "Shift and an arrow moves a block" {
   expect after_typing("sA\rsB\r" + each("H", "\x1b[1;2D")).drawing() == "B A"
 }
 
+test "a block moves past another block of the same part" {
+  expect after_typing("sA\rsA\rsB\rhhLL").drawing() == "A B A"
+  expect after_typing("sA\rpA\rpB\rkkJJ").drawing() == "(A | B | A)"
+}
+
 test "undo and redo bring back the drawing and its report" {
   var tester = after_typing("sA\rpB\rxu")
   expect tester.drawing() == "(A | B)" and tester.failures() == "A+B"
