@@ -6,6 +6,8 @@
   the two supplies as parallel blocks in front of the part.
 - **Where does a failure with no estimate rank?** Here it comes first, marked `?`, since it may be
   the likeliest. The program never makes up odds.
+- **Are "Rx A" and "RxA" one part?** Here they are, since a slip that made them two could hide a
+  risk. The price is that "Bus 1 2" and "Bus 12" can't be two parts.
 
 ## Rules that must always hold
 1. Every single failure and every pair that ends the service is listed, and nothing else is.
@@ -17,8 +19,8 @@
 7. I don't lose my drawing, and a file that the program can't read is never overwritten.
 
 ## Other rules
-- Names that differ only in case or spacing are the same part. A file that spells one in two ways is
-  refused.
+- Names that differ only in case, spacing or invisible characters are the same part. A file that
+  spells one in two ways is refused.
 - A circle belongs to the part and not to one block, so it appears wherever that part is drawn.
 - Failures are taken to be independent, and odds are for the part's own failure, without its supply's.
 - Odds are kept to twelve decimal places. Odds that would round to zero are refused, and a failure

@@ -32,7 +32,7 @@ pub fn Design.from_json(saved: [u8]) -> Design {
   var spellings = Map<Text, Name>()
   for name in design.known_names() {
     if tidy_name(name) != name { fail BadName.malformed(name) }
-    first = spellings.get_or_insert(unicode.name_key(name), name)
+    first = spellings.get_or_insert(key_of(name), name)
     if first != name { fail BadName.spelled_twice(first, name) }
   }
 
@@ -111,7 +111,17 @@ pub fn Design.resolve(self, typed: Str) -> Name? {
   @known_names().into_list().first_where(known => is_same_name(known, name)) else name
 }
 
-pub fn is_same_name(a: Name, b: Name) -> Bool { unicode.name_key(a) == unicode.name_key(b) }
+pub fn is_same_name(a: Name, b: Name) -> Bool { key_of(a) == key_of(b) }
+
+// What every spelling of a name has in common: its visible characters, without their case.
+pub fn key_of(name: Str) -> Text {
+  var visible = ""
+  for char in name.chars {
+    if not char.is_space() and not unicode.is_default_ignorable(char) { visible.push_char(char) }
+  }
+
+  unicode.name_key(visible)
+}
 
 // Leaves one space between words and none around them. Returns none if that isn't a name.
 pub fn tidy_name(typed: Str) -> Name? {
@@ -126,5 +136,5 @@ pub fn tidy_name(typed: Str) -> Name? {
     }
   }
 
-  if spaced.is_blank() { none } else { spaced.words().list().join(" ") }
+  if key_of(spaced).is_empty() { none } else { spaced.words().list().join(" ") }
 }

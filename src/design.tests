@@ -38,6 +38,20 @@ test "a typed name means the same part whatever its case and spacing" {
   expect design.resolve(each("", "  ", "a\x1bb")) is none
 }
 
+// A name that's pasted from a document may have a soft hyphen or a zero-width space in it.
+test "a missing space or an invisible character doesn't make a second part" {
+  design = Design { chain: [:block("Star tracker")] }
+  typed = each("StarTracker", "Star track\u{ad}er", "Star \u{200b} tracker", "\u{feff}Star tracker")
+  expect design.resolve(typed) == "Star tracker"
+  expect design.resolve("\u{ad}") is none
+}
+
+test "nor can a file have such a second part" {
+  other = each("RxA", "Rx A\u{2060}")
+  twice = Design { chain: [:block("Rx A"), :block(other)] }
+  expect Design.from_json(twice.to_json()) fails BadName.spelled_twice("Rx A", _)
+}
+
 test "a tidy name stays as it is" (typed: Text) {
   if tidy_name(typed) is some(name) { expect tidy_name(name) == name }
 }

@@ -1,8 +1,8 @@
 // The question at the bottom of the screen, with a hint about the answer so far.
-import unicode
 import extra/term_ui as ui
 import extra/tui { Style }
 import ./app { App, Question }
+import ./design { key_of }
 import ./diagram { Name }
 import ./odds
 import ./parts
@@ -81,8 +81,6 @@ fn name_hint(state: App) -> Text {
     return "{name} was here before, and comes back with its odds and supplies."
   }
 
-  similar = state.study.parts_in_use.filter(
-    known => unicode.name_key(known).contains(unicode.name_key(name))
-  )
+  similar = state.study.parts_in_use.filter(known => key_of(known).contains(key_of(name)))
   if similar.is_empty() { "A separate part." } else { "A separate part from {similar.join(", ")}." }
 }
