@@ -32,7 +32,8 @@
 - Erasing a whole branch removes it, and leaves no bare wire. The group needs as many branches as
   before, or all that are left if that's fewer. A group with one branch left becomes that branch.
 - An erased part keeps its odds and supplies, in the file too, and has them again if it's redrawn.
-- A rename never merges two parts, so a name that's in use is refused.
+- A rename never merges two parts, so a name that's in use is refused. So is the name of an erased
+  part's supply. Taking the name of any other erased part forgets that part's odds and supplies.
 - An empty drawing has no failures. `--report` on a missing file is an error.
 - If another program has changed the file, or it can't be written, the screen says "Not saved". If
   that's still so at the end, the design is printed to the terminal and the exit code is 1.

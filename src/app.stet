@@ -280,8 +280,15 @@ fn App.circle(edit self, names: [Name]) {
 fn App.rename(edit self, from: Name) {
   to = design.tidy_name(@answer) else fail BadAnswer { reason: no_name }
   var changed = copy @study.design
-  changed.rename(from, to) catch taken {
-    fail BadAnswer { reason: "There's a part called {taken.name} already. To draw it here, use n." }
+  changed.rename(from, to) catch refusal {
+    fail BadAnswer {
+      reason: match refusal {
+        design.NameTaken(taken) =>
+          "There's a part called {taken.name} already. To draw it here, use n."
+        design.StillASupply(supply) =>
+          "{supply.name} is the supply of {supply.powered}, which was erased."
+      },
+    }
   }
 
   if @last_supply == from { @last_supply = to }

@@ -82,18 +82,25 @@ pub fn Design.uncircle(edit self, names: [Name]) {
 
 pub data NameTaken { name: Name }
 
-// Renames a part wherever it's drawn or is a supply. That never merges two parts: a name that's in
-// use is refused, and an erased part that had the name is forgotten.
+// An erased part would lose this supply, or come back on the renamed part.
+pub data StillASupply { name: Name, powered: Name }
+
+// Renames a part wherever it's drawn or is a supply. That never merges two parts or drops a supply:
+// a name that's in use or on any circle is refused. Any other erased part that had it is forgotten.
 pub fn Design.rename(edit self, from: Name, to: Name) {
-  if @parts_in_use().first_where(name => name != from and is_same_name(name, to)) is some(name) {
+  if @parts_in_use().first_where(name => is_rival(name, from, to)) is some(name) {
     fail NameTaken { name }
   }
 
   var kept = Parts()
   for name, part in @parts {
-    if after_rename(name, from, to) is some(new_name) {
-      supplies = part.supplies.filter_map(supply => after_rename(supply, from, to))
-      kept[new_name] = Part { odds: part.odds, supplies }
+    if part.supplies.first_where(supply => is_rival(supply, from, to)) is some(supply) {
+      fail StillASupply { name: supply, powered: name }
+    }
+
+    if not is_rival(name, from, to) {
+      supplies = part.supplies.map(supply => new_name(supply, from, to))
+      kept[new_name(name, from, to)] = Part { odds: part.odds, supplies }
     }
   }
 
@@ -101,8 +108,11 @@ pub fn Design.rename(edit self, from: Name, to: Name) {
   @chain = diagram.renamed(@chain, from, to)
 }
 
-fn after_rename(name: Name, from: Name, to: Name) -> Name? {
-  if name == from { to } else if is_same_name(name, to) { none } else { name }
+// Whether this is another part than `from`, and has some spelling of `to`.
+fn is_rival(name: Name, from: Name, to: Name) -> Bool { name != from and is_same_name(name, to) }
+
+fn new_name(name: Name, from: Name, to: Name) -> Name {
+  if name == from { to } else { name }
 }
 
 // The part that a typed name means. "obc  a" is the part "OBC A", if there's one already.

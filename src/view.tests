@@ -172,6 +172,13 @@ test "a part keeps its odds and its supply when it's erased and drawn again" {
   expect tester.failures() == "A+B A+Bus" and tester.screen().contains("╰2%╌╯")
 }
 
+test "spares that are erased and drawn again still share their supply, despite a rename" {
+  var tester = after_typing("sX\rsA\rpB\rwcBus\rxr\x15Bus\r")
+  expect tester.screen().contains("Bus is the supply of A, which was erased.")
+  tester.press("\x15Y\rsA\rpB\r")
+  expect tester.failures() == "Bus Y A+B"
+}
+
 test "odds reorder the report, and bad odds are asked for again" {
   var tester = after_typing("sA\ro1%\rsB\ro1 in 10")
   expect tester.screen().contains("That's 10%, or 1 in 10.")
