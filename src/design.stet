@@ -3,7 +3,7 @@ import json { Json }
 import unicode
 import ./diagram { Chain, Name }
 import ./odds { Odds }
-import ./parts { Part, Parts, lifelines }
+import ./parts { Part, Parts, lifelines, odds_of, relies_on, supplies_of }
 
 const example_json: [u8] = embed "example.json"
 
@@ -44,8 +44,16 @@ pub fn example() -> Design {
   Design.from_json(example_json) catch _ { panic("the example is a valid design") }
 }
 
+pub spec fn Design.draws(self, name: Name) -> Bool { @chain.any(stage => stage.shows(name)) }
+
+spec fn Design.relies_on(self, name: Name) -> Bool {
+  any block: Name { @draws(block) and relies_on(@parts, block, name) }
+}
+
 // Every part that the drawing relies on, in alphabetical order: its blocks and their supplies.
 pub fn Design.parts_in_use(self) -> List<Name> {
+  claim every name: Name { result.has(name) == @relies_on(name) }
+
   Set.of(diagram.block_names(@chain).flat_map(name => lifelines(@parts, name)))
     .into_list()
     .sorted_by(name => unicode.name_key(name))
@@ -62,11 +70,30 @@ fn Design.known_names(self) -> Set<Name> {
 }
 
 pub fn Design.estimate(edit self, names: [Name], odds: Odds?) {
+  claim @chain == old @chain
+  claim every name: Name {
+    odds_of(@parts, name) == (if names.has(name) { odds } else { odds_of(old @parts, name) })
+      and supplies_of(@parts, name) == supplies_of(old @parts, name)
+  }
+
   for name in names { @parts.get_or_insert(name, Part {}).odds = odds }
 }
 
 // A supply that's among the parts isn't made to power itself.
 pub fn Design.circle(edit self, names: [Name], supply: Name) {
+  claim @chain == old @chain
+  claim every name: Name { odds_of(@parts, name) == odds_of(old @parts, name) }
+  claim every name: Name, other: Name {
+    supplies_of(@parts, name).has(other)
+      == (supplies_of(old @parts, name).has(other)
+        or (other == supply and names.has(name) and name != supply))
+  }
+
+  // The harm to rule out: a circled part outlives its supply.
+  claim every name in names { relies_on(@parts, name, supply) } by {
+    parts.circled_parts_rely(@parts, name, supply)
+  }
+
   for name in names {
     if name != supply {
       @parts.get_or_insert(name, Part {}).supplies.push_unique(supply)
@@ -75,6 +102,16 @@ pub fn Design.circle(edit self, names: [Name], supply: Name) {
 }
 
 pub fn Design.uncircle(edit self, names: [Name]) {
+  claim @chain == old @chain
+  claim every name: Name { odds_of(@parts, name) == odds_of(old @parts, name) }
+  claim every name: Name {
+    if names.has(name) {
+      supplies_of(@parts, name).is_empty()
+    } else {
+      supplies_of(@parts, name) == supplies_of(old @parts, name)
+    }
+  }
+
   for name in names {
     if edit @parts.get(name) is some(part) { part.supplies.clear() }
   }

@@ -41,3 +41,13 @@ proof fn nothing_is_missed(parts: Parts, found: [Name], supply: Name, name: Name
     }
   }
 }
+
+pub proof fn circled_parts_rely(parts: Parts, name: Name, supply: Name) {
+  require name == supply or supplies_of(parts, name).has(supply)
+
+  claim relies_on(parts, name, supply)
+
+  prove feeds(parts, name, name, 0)
+
+  feeding_is_reliance(parts, supply, name, Hops { count: 1 })
+}
