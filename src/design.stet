@@ -3,7 +3,7 @@ import json { Json }
 import unicode
 import ./diagram { Chain, Name }
 import ./odds { Odds }
-import ./parts { Part, Parts, lifelines, odds_of, relies_on, supplies_of }
+import ./parts { Part, Parts, is_supply, lifelines, odds_of, relies_on, supplies_of }
 
 const example_json: [u8] = embed "example.json"
 
@@ -26,11 +26,54 @@ BadName is Shown {
 
 pub fn Design.to_json(self) -> Text { json.pretty(json.encode_deep(self)) + "\n" }
 
-// Two spellings of a name would pass for independent parts, so such a file is refused.
+// Whether the design has this name anywhere: on a block, on a circle, or for an erased part.
+pub spec fn Design.knows(self, name: Name) -> Bool {
+  @draws(name) or @parts.has(name) or is_supply(@parts, name)
+}
+
+// Two spellings of a name would pass for independent parts.
+pub spec fn Design.has_one_spelling(self) -> Bool {
+  every name: Name {
+    if @knows(name) { @agrees_with(name) }
+  }
+}
+
+// Whether the design has no other spelling of this name.
+pub spec fn Design.agrees_with(self, name: Name) -> Bool {
+  every known: Name {
+    if @knows(known) and key_of(known) == key_of(name) { known == name }
+  }
+}
+
+spec fn Design.has_tidy_names(self) -> Bool {
+  every name: Name {
+    if @knows(name) { tidy_name(name) == name }
+  }
+}
+
 pub fn Design.from_json(saved: [u8]) -> Design {
+  claim if succeeds { result.has_one_spelling() }
+
+  // It's the design that the file holds, and a file whose names are in order is never refused.
+  claim if json.decode_saved<Design>(saved) returns held {
+    succeeds == (held.has_one_spelling() and held.has_tidy_names())
+      and (fails or identical(result, held))
+  }
+
   design = json.decode_saved<Design>(saved)
   var spellings = Map<Text, Name>()
-  for name in design.known_names() {
+  names = design.known_names()
+  for name in names {
+    invariant every done: Name {
+      if design.knows(done) and not _rest.has(done) {
+        spellings.get(key_of(done)) == done and tidy_name(done) == done
+      }
+    }
+
+    invariant every key, spelling in spellings {
+      design.knows(spelling) and key_of(spelling) == key
+    }
+
     if tidy_name(name) != name { fail BadName.malformed(name) }
     first = spellings.get_or_insert(key_of(name), name)
     if first != name { fail BadName.spelled_twice(first, name) }
@@ -60,8 +103,17 @@ pub fn Design.parts_in_use(self) -> List<Name> {
 }
 
 fn Design.known_names(self) -> Set<Name> {
+  claim every name: Name { result.has(name) == @knows(name) }
+
   var names = Set.of(diagram.block_names(@chain))
   for name, part in @parts {
+    invariant every other: Name {
+      names.has(other)
+        == (@draws(other) or any done, known in @parts {
+          not _rest.has(done) and (done == other or known.supplies.has(other))
+        })
+    }
+
     names.add(name)
     names.extend(part.supplies)
   }
@@ -154,6 +206,13 @@ fn new_name(name: Name, from: Name, to: Name) -> Name {
 
 // The part that a typed name means. "obc  a" is the part "OBC A", if there's one already.
 pub fn Design.resolve(self, typed: Str) -> Name? {
+  claim (result is none) == (tidy_name(typed) is none)
+  claim if result is some(name) and tidy_name(typed) is some(tidy) {
+    is_same_name(name, tidy) and (@knows(name) or name == tidy)
+  }
+
+  claim if result is some(name) and @has_one_spelling() { @agrees_with(name) }
+
   name = try tidy_name(typed)
   @known_names().into_list().first_where(known => is_same_name(known, name)) else name
 }

@@ -19,6 +19,10 @@ pub fn supplies_of(parts: Parts, name: Name) -> List<Name> {
   if parts.get(name) is some(part) { part.supplies } else { [] }
 }
 
+pub spec fn is_supply(parts: Parts, name: Name) -> Bool {
+  any _, part in parts { part.supplies.has(name) }
+}
+
 // Whether `supply` is the part `name`, or powers it through at most so many circles.
 spec fn feeds(parts: Parts, supply: Name, name: Name, hops: Int) -> Bool {
   decreases max(hops, 0)
