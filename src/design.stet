@@ -1,7 +1,7 @@
 // A whole design, which is what a file holds, and the rules for its parts' names.
 import json { Json }
 import unicode
-import ./diagram { Chain, Name }
+import ./diagram { Chain, Name, is_renamed, new_name }
 import ./odds { Odds }
 import ./parts { Part, Parts, is_supply, lifelines, odds_of, relies_on, supplies_of }
 
@@ -177,6 +177,16 @@ pub data StillASupply { name: Name, powered: Name }
 // Renames a part wherever it's drawn or is a supply. That never merges two parts or drops a supply:
 // a name that's in use or on any circle is refused. Any other erased part that had it is forgotten.
 pub fn Design.rename(edit self, from: Name, to: Name) {
+  claim fails == any name: Name {
+    is_rival(name, from, to) and ((old self).relies_on(name) or is_supply(old @parts, name))
+  }
+
+  claim if fails { identical(self, old self) }
+  claim if succeeds { is_renamed(@chain, old @chain, from, to) }
+
+  // Each part keeps its odds and all of its supplies, and no part appears from nowhere.
+  claim if succeeds { are_renamed(@parts, old @parts, from, to) }
+
   if @parts_in_use().first_where(name => is_rival(name, from, to)) is some(name) {
     fail NameTaken { name }
   }
@@ -197,12 +207,23 @@ pub fn Design.rename(edit self, from: Name, to: Name) {
   @chain = diagram.renamed(@chain, from, to)
 }
 
+spec fn are_renamed(parts: Parts, were: Parts, from: Name, to: Name) -> Bool {
+  (every name, was in were {
+    if not is_rival(name, from, to) {
+      parts.get(new_name(name, from, to)) is some(now)
+        and now.odds == was.odds
+        and now.supplies == was.supplies.map(supply => new_name(supply, from, to))
+    }
+  })
+    and every now, _ in parts {
+      any name, _ in were {
+        not is_rival(name, from, to) and now == new_name(name, from, to)
+      }
+    }
+}
+
 // Whether this is another part than `from`, and has some spelling of `to`.
 fn is_rival(name: Name, from: Name, to: Name) -> Bool { name != from and is_same_name(name, to) }
-
-fn new_name(name: Name, from: Name, to: Name) -> Name {
-  if name == from { to } else { name }
-}
 
 // The part that a typed name means. "obc  a" is the part "OBC A", if there's one already.
 pub fn Design.resolve(self, typed: Str) -> Name? {

@@ -75,9 +75,30 @@ pub fn block_names(chain: [Stage]) -> List<Name> {
   names
 }
 
+pub fn new_name(name: Name, from: Name, to: Name) -> Name {
+  if name == from { to } else { name }
+}
+
+// Whether this is the stage `was`, with the same groups, and `to` on each block that had `from`.
+pub spec fn Stage.is_renamed(self, was: Stage, from: Name, to: Name) -> Bool {
+  match was {
+    :block(name) => self is :block(now) and now == new_name(name, from, to)
+    :group(before) => self is :group(now)
+      and now.needed == before.needed
+      and now.branches.size == before.branches.size
+      and every at, branch in before.branches { is_renamed(now.branches[at], branch, from, to) }
+  }
+}
+
+pub spec fn is_renamed(chain: [Stage], was: [Stage], from: Name, to: Name) -> Bool {
+  chain.size == was.size and every at, stage in was { chain[at].is_renamed(stage, from, to) }
+}
+
 pub fn renamed(chain: [Stage], from: Name, to: Name) -> Chain {
+  claim is_renamed(result, chain, from, to)
+
   chain.map(stage => match stage {
-    :block(name) => Stage.block(if name == from { to } else { name })
+    :block(name) => Stage.block(new_name(name, from, to))
     :group(group) => :group(Group {
       needed: group.needed,
       branches: group.branches.map(branch => renamed(branch, from, to)),
