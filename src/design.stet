@@ -1,9 +1,12 @@
 // A whole design, which is what a file holds, and the rules for its parts' names.
+part proofs/design
+
 import json { Json }
 import unicode
-import ./diagram { Chain, Name, is_renamed, new_name }
+import ./diagram { Chain, Name, Stage, is_renamed, new_name, swapped }
 import ./odds { Odds }
 import ./parts { Part, Parts, is_supply, lifelines, odds_of, relies_on, supplies_of }
+import ./service { carries, survives }
 
 const example_json: [u8] = embed "example.json"
 
@@ -96,6 +99,11 @@ spec fn Design.relies_on(self, name: Name) -> Bool {
 // Every part that the drawing relies on, in alphabetical order: its blocks and their supplies.
 pub fn Design.parts_in_use(self) -> List<Name> {
   claim every name: Name { result.has(name) == @relies_on(name) }
+  claim every name: Name {
+    if @draws(name) { result.has(name) }
+  } by {
+    parts.circled_parts_rely(@parts, name, name)
+  }
 
   Set.of(diagram.block_names(@chain).flat_map(name => lifelines(@parts, name)))
     .into_list()
@@ -186,6 +194,20 @@ pub fn Design.rename(edit self, from: Name, to: Name) {
 
   // Each part keeps its odds and all of its supplies, and no part appears from nowhere.
   claim if succeeds { are_renamed(@parts, old @parts, from, to) }
+
+  claim if succeeds and (old self).has_one_spelling() { @has_one_spelling() } by {
+    renaming_keeps_one_spelling(self, old self, from, to)
+  }
+
+  // The harm to rule out: a rename changes which failures end the service.
+  claim if succeeds {
+    every a: Name, b: Name {
+      carries(@chain, @parts, swapped(a, from, to), swapped(b, from, to))
+        == carries(old @chain, old @parts, a, b)
+    }
+  } by {
+    renaming_keeps_failures(self, old self, from, to)
+  }
 
   if @parts_in_use().first_where(name => is_rival(name, from, to)) is some(name) {
     fail NameTaken { name }

@@ -3,7 +3,7 @@
 part proofs/parts
 
 import json { Json }
-import ./diagram { Name }
+import ./diagram { Name, swapped }
 import ./odds { Odds }
 
 pub data Part { odds: Odds? = none, supplies: List<Name> = [] }
