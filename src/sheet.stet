@@ -13,9 +13,46 @@ pub table Refusal | message: Str {
   no_room         | "It can't move that way without changing its connections."
 }
 
+// Whether `now` is the drawing `was` with `chain` at the end of `path`, and no other change.
+spec fn is_redrawn(now: [Stage], was: [Stage], path: [Turn], chain: [Stage]) -> Bool {
+  [turn, ..] = path else return now == chain
+  (some(:group(after)), some(:group(before))) =
+    (now.get(turn.stage), was.get(turn.stage)) else return false
+  (some(inner), some(inner_was)) =
+    (after.branches.get(turn.branch), before.branches.get(turn.branch)) else return false
+  now == was.with_item_at(turn.stage, now[turn.stage])
+    and after.needed == before.needed
+    and after.branches == before.branches.with_item_at(turn.branch, inner)
+    and is_redrawn(inner, inner_was, path[1..], chain)
+}
+
+// Whether `now` is `was` with these stages in that place, and no other change.
+spec fn is_replaced(now: [Stage], was: [Stage], place: Selection, stages: [Stage]) -> Bool {
+  chain = reached_by(was, place.path)
+  place.start <= chain.size
+    and place.end <= chain.size
+    and is_redrawn(now, was, place.path, chain[..place.start] + stages + chain[place.end..])
+}
+
+// The same, for one group that needs so many of these branches.
+spec fn is_regrouped(
+  now: [Stage],
+  was: [Stage],
+  place: Selection,
+  needed: Int,
+  branches: [Chain],
+) -> Bool {
+  reached_by(now, place.path).get(place.start) is some(stage)
+    and stage is :group(group)
+    and group.needed == needed
+    and group.branches == branches
+    and is_replaced(now, was, place, [stage])
+}
+
 // The drawing with another chain in place of the one that `path` leads to.
 fn with_chain(root: [Stage], path: [Turn], take chain: Chain) -> Chain {
   claim if fail_alike(chain, reached_by(root, path)) { fail_alike(result, root) }
+  claim is_redrawn(result, root, path, chain) and reached_by(result, path) == chain
 
   [turn, ..] = path else return chain
   group = group_at(root, turn.stage)
@@ -27,6 +64,9 @@ fn with_chain(root: [Stage], path: [Turn], take chain: Chain) -> Chain {
 
 // Puts these stages in place of the selection, and selects them.
 fn Sheet.replace(edit self, stages: [Stage]) {
+  claim is_replaced(@root, old @root, old @selected, stages)
+  claim @selected == Selection { ..old @selected, end: @selected.end }
+
   chain = chain_at(@root, @selected.path)
   spliced = chain[..@selected.start] + stages + chain[@selected.end..]
   @root = with_chain(@root, @selected.path, spliced)
@@ -35,6 +75,8 @@ fn Sheet.replace(edit self, stages: [Stage]) {
 
 // Puts a group in place of the selection, and selects the start of one of its branches.
 fn Sheet.replace_by_group(edit self, take group: Group, branch: Size) {
+  claim is_regrouped(@root, old @root, old @selected, group.needed, group.branches)
+
   @replace([:group(group)])
   @selected = Selection.of_stage(@selected.path + [Turn { stage: @selected.start, branch }], 0)
 }
@@ -42,21 +84,42 @@ fn Sheet.replace_by_group(edit self, take group: Group, branch: Size) {
 pub fn Sheet.stages(self) -> [Stage] { @selected.stages(@root) }
 
 pub fn Sheet.add_after(edit self, name: Name) {
+  claim is_replaced(@root, old @root, Selection { ..old @selected, start: old @selected.end }, [
+    :block(name),
+  ])
+
   @selected.start = @selected.end
   @replace([:block(name)])
 }
 
 pub fn Sheet.add_before(edit self, name: Name) {
+  claim is_replaced(@root, old @root, Selection { ..old @selected, end: old @selected.start }, [
+    :block(name),
+  ])
+
   @selected.end = @selected.start
   @replace([:block(name)])
 }
 
 // Makes the selection one block, of this part.
-pub fn Sheet.substitute(edit self, name: Name) { @replace([:block(name)]) }
+pub fn Sheet.substitute(edit self, name: Name) {
+  claim is_replaced(@root, old @root, old @selected, [:block(name)])
+
+  @replace([:block(name)])
+}
 
 // Draws a spare beside the selection. If that's a group of plain spares already, or a whole branch
 // of one, the new spare joins that group.
 pub fn Sheet.add_spare(edit self, name: Name) {
+  claim fails == (old @root).is_empty()
+  claim if succeeds {
+    is_regrouped(@root, old @root, old @selected, 1, [(old self).stages(), [:block(name)]])
+      or ((old self).nearest_group() is some((place, group))
+        and group.needed == 1
+        and (place == old @selected or (old @selected).is_whole_chain(old @root))
+        and is_regrouped(@root, old @root, place, 1, group.branches + [[:block(name)]]))
+  }
+
   if @root.is_empty() { fail Refusal.nothing_drawn }
   joins = match @stages() {
     [:group(group)] => group.needed == 1
@@ -72,6 +135,15 @@ pub fn Sheet.add_spare(edit self, name: Name) {
 
 // Makes the selection the first of three branches, of which two must survive.
 pub fn Sheet.make_two_of_three(edit self, second: Name, third: Name) {
+  claim fails == (old @root).is_empty()
+  claim if succeeds {
+    is_regrouped(@root, old @root, old @selected, 2, [
+      (old self).stages(),
+      [:block(second)],
+      [:block(third)],
+    ])
+  }
+
   if @root.is_empty() { fail Refusal.nothing_drawn }
   branches: List<Chain> = [copy @stages(), [:block(second)], [:block(third)]]
 
@@ -88,6 +160,13 @@ pub fn Sheet.nearest_group(self) -> (Selection, Group)? {
 
 // Adds a branch to the nearest group, which needs as many as it did.
 pub fn Sheet.add_branch(edit self, name: Name) {
+  claim if (old self).nearest_group() is some((place, group)) {
+    succeeds
+      and is_regrouped(@root, old @root, place, group.needed, group.branches + [[:block(name)]])
+  } else {
+    fails
+  }
+
   (place, group) = @nearest_group() else fail Refusal.not_in_group
   @selected = place
   added: Chain = [:block(name)]
@@ -98,6 +177,13 @@ pub fn Sheet.add_branch(edit self, name: Name) {
 
 // Changes how many of the nearest group's branches must survive.
 pub fn Sheet.change_needed(edit self, change: Int) {
+  claim if (old self).nearest_group() is some((place, group))
+      and 1 <= group.needed + change <= group.branches.size {
+    succeeds and is_regrouped(@root, old @root, place, group.needed + change, group.branches)
+  } else {
+    fails
+  }
+
   (place, group) = @nearest_group() else fail Refusal.not_in_group
   needed = group.needed + change
   if needed < 1 { fail Refusal.needs_one }
@@ -108,9 +194,26 @@ pub fn Sheet.change_needed(edit self, change: Int) {
   @selected = inside
 }
 
+spec fn is_erased(now: [Stage], was: [Stage], place: Selection) -> Bool {
+  is_whole = place.start == 0 and place.end == reached_by(was, place.path).size
+  if not is_whole or place.path.is_empty() { return is_replaced(now, was, place, []) }
+  some((outer, branch)) = place.parent() else return false
+  some(:group(group)) = reached_by(was, outer.path).get(outer.start) else return false
+  if branch >= group.branches.size { return false }
+  left = group.branches.without(branch)
+  if left is [only] {
+    is_replaced(now, was, outer, only)
+  } else {
+    is_regrouped(now, was, outer, min(group.needed, left.size), left)
+  }
+}
+
 // Erasing all of a branch takes it out of its group, and doesn't leave a wire that can't fail. A
 // group that's left with one branch becomes that branch.
 pub fn Sheet.erase(edit self) {
+  claim fails == (old @root).is_empty()
+  claim if succeeds { is_erased(@root, old @root, old @selected) }
+
   if @root.is_empty() { fail Refusal.nothing_drawn }
   if @selected.is_whole_chain(@root) and @selected.parent() is some((outer, branch)) {
     group = group_at(chain_at(@root, outer.path), outer.start)
