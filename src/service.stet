@@ -35,3 +35,8 @@ pub spec fn fail_alike(a: [Stage], b: [Stage]) -> Bool {
     carries(a, parts, first, second) == carries(b, parts, first, second)
   }
 }
+
+// Whether this failure ends `a` if it ends `b`.
+pub spec fn is_no_safer(a: [Stage], b: [Stage], parts: Parts, first: Name, second: Name) -> Bool {
+  not carries(a, parts, first, second) or carries(b, parts, first, second)
+}

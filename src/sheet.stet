@@ -1,7 +1,8 @@
 // The changes that can be made to a drawing, each of which acts on what's selected.
 import ./diagram { Chain, Group, Name, Stage }
+import ./parts { Parts }
 import ./selection { Direction, Selection, Turn, chain_at, group_at, reached_by }
-import ./service { fail_alike }
+import ./service { carries, fail_alike, is_no_safer }
 
 pub data Sheet { root: Chain, selected: Selection }
 
@@ -49,10 +50,32 @@ spec fn is_regrouped(
     and is_replaced(now, was, place, [stage])
 }
 
+// The harm that an edit could do is to make the drawing look safer than it is.
+spec fn hides_nothing(now: [Stage], was: [Stage]) -> Bool {
+  every parts: Parts, a: Name, b: Name { is_no_safer(now, was, parts, a, b) }
+}
+
+// A spare never ends the service, and saves nothing from a failure that stops the spare too.
+spec fn is_only_a_spare(now: [Stage], was: [Stage], spare: Name) -> Bool {
+  every parts: Parts, a: Name, b: Name {
+    is_no_safer(was, now, parts, a, b)
+      and (carries([:block(spare)], parts, a, b) or is_no_safer(now, was, parts, a, b))
+  }
+}
+
+// Whether a drawing gets safer only where the piece that changed does, and likewise less safe.
+spec fn passes_on(now: [Stage], was: [Stage], piece: [Stage], piece_was: [Stage]) -> Bool {
+  every parts: Parts, a: Name, b: Name {
+    (not is_no_safer(piece, piece_was, parts, a, b) or is_no_safer(now, was, parts, a, b))
+      and (not is_no_safer(piece_was, piece, parts, a, b) or is_no_safer(was, now, parts, a, b))
+  }
+}
+
 // The drawing with another chain in place of the one that `path` leads to.
 fn with_chain(root: [Stage], path: [Turn], take chain: Chain) -> Chain {
   claim if fail_alike(chain, reached_by(root, path)) { fail_alike(result, root) }
   claim is_redrawn(result, root, path, chain) and reached_by(result, path) == chain
+  claim passes_on(result, root, chain, reached_by(root, path))
 
   [turn, ..] = path else return chain
   group = group_at(root, turn.stage)
@@ -66,6 +89,7 @@ fn with_chain(root: [Stage], path: [Turn], take chain: Chain) -> Chain {
 fn Sheet.replace(edit self, stages: [Stage]) {
   claim is_replaced(@root, old @root, old @selected, stages)
   claim @selected == Selection { ..old @selected, end: @selected.end }
+  claim if (old self).stages() returns gone { passes_on(@root, old @root, stages, gone) }
 
   chain = chain_at(@root, @selected.path)
   spliced = chain[..@selected.start] + stages + chain[@selected.end..]
@@ -76,6 +100,7 @@ fn Sheet.replace(edit self, stages: [Stage]) {
 // Puts a group in place of the selection, and selects the start of one of its branches.
 fn Sheet.replace_by_group(edit self, take group: Group, branch: Size) {
   claim is_regrouped(@root, old @root, old @selected, group.needed, group.branches)
+  claim if (old self).stages() returns gone { passes_on(@root, old @root, [:group(group)], gone) }
 
   @replace([:group(group)])
   @selected = Selection.of_stage(@selected.path + [Turn { stage: @selected.start, branch }], 0)
@@ -88,6 +113,8 @@ pub fn Sheet.add_after(edit self, name: Name) {
     :block(name),
   ])
 
+  claim hides_nothing(@root, old @root)
+
   @selected.start = @selected.end
   @replace([:block(name)])
 }
@@ -96,6 +123,8 @@ pub fn Sheet.add_before(edit self, name: Name) {
   claim is_replaced(@root, old @root, Selection { ..old @selected, end: old @selected.start }, [
     :block(name),
   ])
+
+  claim hides_nothing(@root, old @root)
 
   @selected.end = @selected.start
   @replace([:block(name)])
@@ -120,6 +149,8 @@ pub fn Sheet.add_spare(edit self, name: Name) {
         and is_regrouped(@root, old @root, place, 1, group.branches + [[:block(name)]]))
   }
 
+  claim is_only_a_spare(@root, old @root, name)
+
   if @root.is_empty() { fail Refusal.nothing_drawn }
   joins = match @stages() {
     [:group(group)] => group.needed == 1
@@ -130,7 +161,9 @@ pub fn Sheet.add_spare(edit self, name: Name) {
   if joins { return @add_branch(name) }
 
   // allow(slow-guard): it looks at one group, once for each edit.
-  @replace_by_group(Group { needed: 1, branches: [copy @stages(), [:block(name)]] }, 1)
+  paired = Group { needed: 1, branches: [copy @stages(), [:block(name)]] }
+  prove is_only_a_spare([:group(paired)], @stages(), name)
+  @replace_by_group(paired, 1)
 }
 
 // Makes the selection the first of three branches, of which two must survive.
@@ -167,12 +200,17 @@ pub fn Sheet.add_branch(edit self, name: Name) {
     fails
   }
 
+  claim is_only_a_spare(@root, old @root, name)
+
   (place, group) = @nearest_group() else fail Refusal.not_in_group
   @selected = place
   added: Chain = [:block(name)]
 
   // allow(slow-guard): it looks at one group, once for each edit.
-  @replace_by_group(Group { ..group, branches: group.branches + [added] }, group.branches.size)
+  larger = Group { ..group, branches: group.branches + [added] }
+  prove is_only_a_spare([:group(larger)], [:group(group)], name)
+  prove @stages() == [:group(group)]
+  @replace_by_group(larger, group.branches.size)
 }
 
 // Changes how many of the nearest group's branches must survive.
@@ -208,11 +246,22 @@ spec fn is_erased(now: [Stage], was: [Stage], place: Selection) -> Bool {
   }
 }
 
+spec fn is_spare_branch(root: [Stage], place: Selection) -> Bool {
+  place.start == 0
+    and place.end == reached_by(root, place.path).size
+    and place.path.last() is some(turn)
+    and reached_by(root, place.path[..place.path.size - 1]).get(turn.stage) is some(:group(group))
+    and group.needed < group.branches.size
+}
+
 // Erasing all of a branch takes it out of its group, and doesn't leave a wire that can't fail. A
 // group that's left with one branch becomes that branch.
 pub fn Sheet.erase(edit self) {
   claim fails == (old @root).is_empty()
   claim if succeeds { is_erased(@root, old @root, old @selected) }
+
+  // Erasing a branch that the group could spare never makes the drawing look safer.
+  claim if is_spare_branch(old @root, old @selected) { hides_nothing(@root, old @root) }
 
   if @root.is_empty() { fail Refusal.nothing_drawn }
   if @selected.is_whole_chain(@root) and @selected.parent() is some((outer, branch)) {
