@@ -13,6 +13,7 @@ pub type Study {
   pub readonly summary: Text,
   pub readonly parts_in_use: List<Name>,
 }
+  claim report.findings(@design.chain, @design.parts) returns _
   claim @findings == report.findings(@design.chain, @design.parts)
   claim @summary == report.summary(@findings)
   claim @parts_in_use == @design.parts_in_use()
@@ -168,9 +169,21 @@ pub fn App.redo(edit self) {
 fn App.sheet(self) -> Sheet { Sheet { root: @study.design.chain, selected: @selected } }
 
 pub fn App.redraw(edit self, change: fn(edit Sheet) fails Refusal) {
+  // So a part that's erased keeps its odds and its supplies.
+  claim identical(@study.design.parts, old @study.design.parts)
+
   var changed = @sheet()
   change(edit changed) catch refusal { return @tell(refusal.message) }
   @commit(Design { chain: changed.root, parts: @study.design.parts }, changed.selected)
+}
+
+// Moving a block or a branch leaves the report as it was, row for row.
+pub fn App.shift(edit self, direction: Direction) {
+  claim @study.findings == old @study.findings
+
+  spec was = @study.design
+  @redraw(drawing => drawing.shift(direction))
+  proof report.alike_drawings_have_one_report(@study.design.chain, was.chain, was.parts)
 }
 
 // The parts whose blocks are selected, each once.

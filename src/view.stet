@@ -189,7 +189,7 @@ fn drawing_keys(edit state: App) {
   if ui.is_pressed(:char('x')) or ui.is_pressed(:delete) { state.redraw(sheet => sheet.erase()) }
   for arrow in Arrow.all {
     if ui.is_pressed(arrow.key, mods: :shift) or ui.is_pressed(:char(arrow.capital)) {
-      state.redraw(sheet => sheet.shift(arrow.direction))
+      state.shift(arrow.direction)
     }
   }
 }
