@@ -13,6 +13,7 @@ pub type Study {
   pub readonly summary: Text,
   pub readonly parts_in_use: List<Name>,
 }
+  claim @design.has_one_spelling() and @design.has_tidy_names()
   claim report.findings(@design.chain, @design.parts) returns _
   claim @findings == report.findings(@design.chain, @design.parts)
   claim @summary == report.summary(@findings)
@@ -21,6 +22,9 @@ pub type Study {
 fn Study.new(take design: Design) -> Study {
   claim identical(result.design, design)
 
+  // Otherwise one part would pass for two, and the saved file wouldn't open. A panic undoes the
+  // key.
+  design.check_names() catch _ { panic("each name is resolved before it's put in a design") }
   findings = report.findings(design.chain, design.parts)
   Study { summary: report.summary(findings), findings, parts_in_use: design.parts_in_use(), design }
 }

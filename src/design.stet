@@ -48,7 +48,7 @@ pub spec fn Design.agrees_with(self, name: Name) -> Bool {
   }
 }
 
-spec fn Design.has_tidy_names(self) -> Bool {
+pub spec fn Design.has_tidy_names(self) -> Bool {
   every name: Name {
     if @knows(name) { tidy_name(name) == name }
   }
@@ -64,25 +64,28 @@ pub fn Design.from_json(saved: [u8]) -> Design {
   }
 
   design = json.decode_saved<Design>(saved)
+  design.check_names()
+  design
+}
+
+pub fn Design.check_names(self) {
+  claim succeeds == (@has_one_spelling() and @has_tidy_names())
+
   var spellings = Map<Text, Name>()
-  names = design.known_names()
+  names = @known_names()
   for name in names {
     invariant every done: Name {
-      if design.knows(done) and not _rest.has(done) {
+      if @knows(done) and not _rest.has(done) {
         spellings.get(key_of(done)) == done and tidy_name(done) == done
       }
     }
 
-    invariant every key, spelling in spellings {
-      design.knows(spelling) and key_of(spelling) == key
-    }
+    invariant every key, spelling in spellings { @knows(spelling) and key_of(spelling) == key }
 
     if tidy_name(name) != name { fail BadName.malformed(name) }
     first = spellings.get_or_insert(key_of(name), name)
     if first != name { fail BadName.spelled_twice(first, name) }
   }
-
-  design
 }
 
 // A relay satellite whose spares are less independent than they look.

@@ -68,6 +68,13 @@ test "a name that's typed again is the same part, and the prompt says so" {
   expect after_typing("sA\rgGyro\rgyro\r").failures() == "Gyro"
 }
 
+test "every question that takes a name knows the part by another spelling" {
+  keys = each("sbu s", "Sbu s", "pbu s", "bbu s", "nbu s", "cbu s", "gbu s\rC", "gC\rbu s")
+  tester = after_typing("sBus\rsA\rpB\r{keys}\r")
+  expect tester.state.revision == 4 and tester.state.study.parts_in_use.has("Bus")
+  expect not tester.state.study.design.to_json().contains("bu s")
+}
+
 test "a question takes every key until it's answered or canceled" {
   var tester = after_typing("s\r")
   expect tester.screen().contains("Type a name")
@@ -196,6 +203,15 @@ test "the list of parts reaches a supply, which has no block" {
   expect tester.failures() == "A Sun Bus"
   expect tester.session.focused_name() == "parts" and tester.state.chosen_part() == "Bus"
   expect tester.press("r\x15a\r").text().contains("a part called A already")
+}
+
+test "Enter alone reuses the last supply by its new name, and not once it's been undone" {
+  var tester = after_typing("sA\rpB\rcP\r\t\t{down}{down}r\x15\r")
+  expect tester.screen().contains("Type a name")
+  tester.press("Bus\r\x1b")
+  tester.press("kc\r")
+  expect tester.failures() == "Bus A+B"
+  expect tester.press("uuuc\r").text().contains("Type a name")
 }
 
 test "selecting a finding shows its break, until Esc goes back to the drawing" {
