@@ -3,8 +3,12 @@ import io
 import ./design { BadName, Design }
 
 // `contents` is what the file held when this program last read or wrote it, or none if it was
-// missing.
-pub type DesignFile { pub readonly path: Path, contents: Frozen<List<u8>?> }
+// missing. A save that fails may still have replaced it, so `attempted` is what that save wrote.
+pub type DesignFile {
+  pub readonly path: Path,
+  contents: Frozen<List<u8>?>,
+  attempted: Frozen<List<u8>?> = Frozen.of(none),
+}
 
 pub data Problem { message: Text }
 
@@ -30,17 +34,22 @@ pub fn DesignFile.exists(self) -> Bool { @contents.value is not none }
 // Fails if someone else has changed the file, since saving would erase their work.
 pub fn DesignFile.save(edit self, current: Design) {
   text = current.to_json() catch _ { fail Problem { message: "its groups are nested too deeply" } }
-  io.update(@path, wait: 2s, found => {
-    if found is some(bytes) and bytes != text.bytes and not @held(bytes) {
+  io.update(copy @path, wait: 2s, found => {
+    if found is some(bytes) and bytes != text.bytes and not @is_ours(bytes) {
       fail Problem { message: "another program has changed the file" }
     }
 
+    @contents = Frozen.of(copy found)
+    @attempted = Frozen.of(copy text.bytes)
     copy text.bytes
   }) catch io.Error(e) {
     fail Problem { message: "{e}" }
   }
 
-  @contents = Frozen.of(text.into_bytes())
+  @contents = replace(edit @attempted, Frozen.of(none))
 }
 
-fn DesignFile.held(self, bytes: [u8]) -> Bool { @contents.value is some(known) and known == bytes }
+fn DesignFile.is_ours(self, bytes: [u8]) -> Bool {
+  (@contents.value is some(known) and known == bytes)
+    or (@attempted.value is some(tried) and tried == bytes)
+}

@@ -43,3 +43,48 @@ test "a crash or a failing disk leaves the old design or the new one" {
   Disk.restart(Sim.below(9))
   expect [design_of("A"), design_of("B")].has(open("sat.json").1)
 }
+
+test "once the disk recovers, the next change is saved" {
+  var (file, _) = open("sat.json")
+  file.save(design_of("A"))
+  simulate(
+    () => for notation in ["B", "C"] {
+      file.save(design_of(notation)) catch _ {}
+    }
+  )
+
+  file.save(design_of("D"))
+  expect open("sat.json").1 == design_of("D")
+}
+
+test "a save that fails after it has replaced the file isn't taken for another program's" {
+  var (file, _) = open("sat.json")
+  file.save(design_of("A"))
+  simulate(
+    replay: "lost_request(Disk.sync_yielding, 2), errors(Disk.sync, 1, failed(full))",
+    () => { expect file.save(design_of("B")) fails Problem { .. } },
+  )
+
+  expect open("sat.json").1 == design_of("B")
+  file.save(design_of("C"))
+  expect open("sat.json").1 == design_of("C")
+}
+
+test "a file that another program has damaged or emptied isn't overwritten" {
+  var (file, _) = open("sat.json")
+  if each(true, false) { file.save(design_of("A")) }
+  theirs = each("", "not a design")
+  io.save("sat.json", theirs)
+  expect file.save(design_of("B")) fails Problem { .. }
+  expect io.read_text("sat.json") == theirs
+}
+
+test "a save that succeeded survives a power cut" {
+  var has_saved = false
+  simulate(() => {
+    has_saved = try_saving(open("sat.json").0, "A") catch _ { false }
+  })
+
+  Disk.restart(Sim.below(9))
+  if has_saved { expect open("sat.json").1 == design_of("A") }
+}
