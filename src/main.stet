@@ -28,12 +28,20 @@ const time_to_stop = 5s
 
 const save_interval = 250ms
 
+// Nothing else writes a file, and nothing is saved unless the file was missing or held a design.
+claim never uses files except [files.read, DesignFile.save]
+claim before DesignFile.save(_, _) { storage.open returned _ }
+
 // `saved_revision` is the revision of the design that the file holds.
 type State { app: App, file: DesignFile, saved_revision: Int = 0 }
 
 fn State.is_saved(self) -> Bool { @saved_revision == @app.revision }
 
 fn State.save(edit self) {
+  claim before DesignFile.save(_, current) { identical(current, old @app.study.design) }
+  claim @is_saved() == succeeds
+  claim if succeeds and not (old self).is_saved() { DesignFile.save returned _ }
+
   if @is_saved() { return }
   @file.save(@app.study.design)
   @saved_revision = @app.revision
@@ -65,6 +73,9 @@ fn run_on_screen(edit state: State) -> ui.Ending {
 fn complain(message: Str) -> u8 { io.report(1, "failpaths: {system.unquoted_line(message)}") }
 
 fn edit_design(take file: DesignFile, take saved: Design) -> u8 {
+  // The user's work is saved however the screen ends.
+  claim save_or_print called
+
   var state = State { app: App.new(saved), file }
   exit_code: u8 = {
     match run_on_screen(edit state) {
@@ -75,19 +86,28 @@ fn edit_design(take file: DesignFile, take saved: Design) -> u8 {
     complain("can't use the terminal: {e}")
   }
 
-  // The user's work is saved however the screen ended.
+  if save_or_print(edit state) { exit_code } else { 1 }
+}
+
+// Returns whether the design is in its file.
+fn save_or_print(edit state: State) -> Bool {
+  claim if result { state.is_saved() } else { Console.print called }
+
   state.save() catch problem {
     Console.print(state.app.study.design.to_json() catch _ {
       panic("each edit was checked to fit a file")
     })
 
-    return complain("the design isn't saved, so it's printed above: {problem.message}")
+    _ = complain("the design isn't saved, so it's printed above: {problem.message}")
+    return false
   }
 
-  exit_code
+  true
 }
 
 fn print_report(file: DesignFile, saved: Design) -> u8 {
+  claim never uses files
+
   if not file.exists() { return complain("there's no file {file.path.display()}") }
   io.write_stdout(report.as_text(report.findings(saved.chain, saved.parts))) catch e {
     return complain("can't print the report: {e}")

@@ -14,6 +14,14 @@ pub data Problem { message: Text }
 
 // A missing file is an empty design. It isn't created until there's something to save.
 pub fn open(path: Path) -> (DesignFile, Design) {
+  claim never uses files except [files.read]
+
+  // A DesignFile is the only way to save, so a file that can't be read is never overwritten.
+  claim if succeeds {
+    io.read failed io.Error { reason: :missing, .. }
+      or (last Design.from_json returned saved and identical(result.1, saved))
+  }
+
   contents = io.read(path) catch e {
     if e.reason is :missing {
       return (DesignFile { path, contents: Frozen.of(none) }, Design {})
@@ -33,6 +41,8 @@ pub fn DesignFile.exists(self) -> Bool { @contents.value is not none }
 
 // Fails if someone else has changed the file, since saving would erase their work.
 pub fn DesignFile.save(edit self, current: Design) {
+  claim if succeeds { io.update returned _ }
+
   text = current.to_json() catch _ { fail Problem { message: "its groups are nested too deeply" } }
   io.update(copy @path, wait: 2s, found => {
     if found is some(bytes) and bytes != text.bytes and not @is_ours(bytes) {
