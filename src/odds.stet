@@ -7,6 +7,7 @@ pub type Odds = Decimal(12) where 0 <= it <= 1
 pub type Chance = i128
 
 const units_in_one = 1_000_000_000_000
+const zero_characters = ascii_set("+-0.")
 
 pub fn alone(odds: Odds) -> Chance { i128(odds.units) * units_in_one }
 
@@ -19,8 +20,13 @@ pub fn parse(typed: Str) -> Odds? {
   value = try read_fraction(typed.trim())
   if not (0.0 <= value <= 1.0) { return none }
   units = try (value * F64(units_in_one)).round().to_int()
-  if units == 0 and value > 0.0 { return none }
+  if units == 0 and not starts_with_zero(typed.trim()) { return none }
   Odds.units(units)
+}
+
+// This goes by the digits, since a float is zero for 1e-400 too.
+fn starts_with_zero(number: Str) -> Bool {
+  number.bytes.get(number.skip(0, zero_characters)) is not some('1'..='9')
 }
 
 fn read_fraction(text: Str) -> F64? {

@@ -10,7 +10,13 @@ test "what isn't a chance is refused" {
   expect parse("1 in 2,5") is none
 }
 
-test "tiny odds aren't rounded to impossible" { expect parse(each("1e-13", "1 in 1e15")) is none }
+test "tiny odds aren't rounded to impossible" {
+  expect parse(each("1e-13", "1 in 1e15")) is none
+
+  // These are too small for a float.
+  expect parse(each("1e-400", "0.1e-322%", "1e-300 in 1e300", "-1e-400")) is none
+  expect parse(each("0", "0.00 %", "0e5", "0 in 50", "+.0")) == Odds(0)
+}
 
 test "an estimate reads back from its text" (estimate: Odds) {
   expect parse(exact_text(estimate)) == estimate
