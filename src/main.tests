@@ -3,6 +3,7 @@ import sockets { FakeSignals }
 import system { FakeDisk, FakeEnv, FakeLog, FakeStdin, FakeStdout }
 import tasks
 import unix { FakeTerminal }
+import extra/tui
 import ./notation { written }
 
 with Env = FakeEnv.new(),
@@ -120,4 +121,31 @@ test "each change is saved as she works, and another program's change isn't over
 
   expect seen == "A" and saved_drawing() == "Theirs" and exit_code == 1
   expect Stdout.out.contains("Not saved: another program") and Stdout.out.contains(`"block": "B"`)
+}
+
+test "the warning goes once the file can be saved again" {
+  run_as_written()
+  Stdin.after(1s, "sA\r")
+  Stdin.after(5s, "q")
+  (exit_code, screens) = tasks.all(
+    () => main(),
+    () => {
+      _ = tasks.sleep(500ms)
+      io.save("satellite.json", "theirs")
+      _ = tasks.sleep(2s)
+      blocked = screen_text()
+      io.remove("satellite.json")
+      _ = tasks.sleep(2s)
+      (blocked, screen_text())
+    },
+  )
+
+  expect screens.0.contains("Not saved") and not screens.1.contains("Not saved")
+  expect exit_code == 0 and saved_drawing() == "A"
+}
+
+fn screen_text() -> Text {
+  var screen = tui.Pane.new(80, 24, 0)
+  _ = screen.push(Stdout.out)
+  screen.frame(0).text()
 }

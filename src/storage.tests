@@ -20,6 +20,19 @@ test "a damaged file isn't taken for an empty design" {
   expect open("sat.json") fails Problem { .. }
 }
 
+test "nor is a file that can't be read" {
+  io.make_folders("sat.json")
+  expect open("sat.json") fails Problem { .. }
+}
+
+test "an earlier version that another program has put back isn't overwritten" {
+  var (file, _) = open("sat.json")
+  file.save(design_of("A"))
+  file.save(design_of("B"))
+  io.save("sat.json", design_of("A").to_json())
+  expect file.save(design_of("C")) fails Problem { .. }
+}
+
 // Returns whether it saved.
 fn try_saving(take file: DesignFile, notation: Str) -> Bool {
   file.save(design_of(notation)) catch _ { return false }

@@ -59,6 +59,52 @@ test "the report follows the drawing as it's made" {
   expect tester.screen().contains("0 single failures, 4 pairs")
 }
 
+// The keys start on B.
+fn drawing_after(keys: Str) -> Text {
+  var tester = Tester(Design { chain: drawn("2(A B C | D | E)") })
+  tester.press("l{keys}")
+  tester.drawing()
+}
+
+test drawing_after {
+  "sX\r"     => "2(A B X C | D | E)"
+  "SX\r"     => "2(A X B C | D | E)"
+  "nX\r"     => "2(A X C | D | E)"
+  "pX\r"     => "2(A (B | X) C | D | E)"
+  "bX\r"     => "2(A B C | D | E | X)"
+  "gX\rY\r"  => "2(A 2(B | X | Y) C | D | E)"
+  "r\x15X\r" => "2(A X C | D | E)"
+  "+"        => "3(A B C | D | E)"
+  "-"        => "(A B C | D | E)"
+  "x"        => "2(A C | D | E)"
+  "\x1b[3~"  => "2(A C | D | E)"
+  "[x"       => "2(C | D | E)"
+  "]x"       => "2(A | D | E)"
+  "wx"       => "2(D | E)"
+  "H"        => "2(B A C | D | E)"
+  "L"        => "2(A C B | D | E)"
+  "J"        => "2(D | A B C | E)"
+  "jjK"      => "2(A B C | E | D)"
+}
+
+test "odds and a circle go to every part that's selected, inside groups too, and to no other" {
+  var tester = Tester(Design { chain: drawn("A (B | C) D") })
+  tester.press("]o2%\rcP\r")
+  known = tester.state.study.design.parts
+  expect known.keys() == ["A", "B", "C"]
+  for _, part in known { expect part == parts.Part { odds: 0.02, supplies: ["P"] } }
+}
+
+test "each row on the screen is its own finding, or its own part" {
+  rows = after_typing("sA\ro1%\rsB\ro50%\rpC\ro10%\r")
+    .screen()
+    .lines()
+    .map(line => line.words().list().join(" "))
+  for row in ["1 pair 5% 1 in 20 B + C", "2 single 1% 1 in 100 A", "A 1%", "B 50%", "C 10%"] {
+    expect rows.count(shown => shown.contains(row)) == 1
+  }
+}
+
 test "a name that's typed again is the same part, and the prompt says so" {
   var tester = after_typing("sClock\rpclo")
   expect tester.screen().contains("A separate part from Clock.")
@@ -147,6 +193,13 @@ test "u goes back through every kind of change, and U forward again" {
 test "the example never replaces a drawing" {
   expect after_typing("e").state.study.design == design.example()
   expect after_typing("sA\re").drawing() == "A"
+}
+
+test "nor does it replace what's known about an erased part" {
+  var tester = after_typing("sA\ro2%\rx")
+  expect not tester.screen().contains("press e")
+  tester.state.open_example()
+  expect tester.state.study.design.parts.keys() == ["A"]
 }
 
 test "groups can't be nested deeper than a file can hold" {
