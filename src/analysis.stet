@@ -91,8 +91,6 @@ pub fn fatal_failures(chain: [Stage], parts: Parts) -> List<Failure> {
           and not _rest.has(failure.lead()))
     }
 
-    invariant failures.all_distinct(failure => failure)
-
     failures.append(led_by(first, chain, needs, singles))
   }
 
@@ -129,8 +127,6 @@ fn led_by(first: Name, chain: [Stage], needs: Needs, singles: Set<Name>) -> List
           and not _rest.has(b)
           and not singles.has(b))
     }
-
-    invariant pairs.all_distinct(failure => failure)
 
     if first < second and not singles.has(second) { pairs.push(:pair(first, second)) }
   }

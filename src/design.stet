@@ -104,8 +104,6 @@ pub fn Design.parts_in_use(self) -> List<Name> {
   claim every name: Name { result.has(name) == @relies_on(name) }
   claim every name: Name {
     if @draws(name) { result.has(name) }
-  } by {
-    parts.circled_parts_rely(@parts, name, name)
   }
 
   Set.of(diagram.block_names(@chain).flat_map(name => lifelines(@parts, name)))

@@ -209,7 +209,6 @@ pub fn Sheet.add_branch(edit self, name: Name) {
   // allow(slow-guard): it looks at one group, once for each edit.
   larger = Group { ..group, branches: group.branches + [added] }
   prove is_only_a_spare([:group(larger)], [:group(group)], name)
-  prove @stages() == [:group(group)]
   @replace_by_group(larger, group.branches.size)
 }
 

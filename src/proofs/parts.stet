@@ -110,8 +110,6 @@ proof fn renaming_keeps_feeding(
       }
     } by {
       renaming_keeps_feeding(parts, were, between, name, from, to, fewer)
-      prove between == name or is_supply(were, between)
-      prove is_circled(parts, swapped(between, from, to), swapped(supply, from, to))
     }
 
     prove every between, part in parts {
@@ -122,7 +120,6 @@ proof fn renaming_keeps_feeding(
     } by {
       spec was = swapped(between, from, to)
       renaming_keeps_feeding(parts, were, was, name, from, to, fewer)
-      prove was == name or is_supply(were, was)
       prove is_circled(were, was, supply)
     }
   }
