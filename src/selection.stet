@@ -38,14 +38,26 @@ pub fn Selection.first_block(root: [Stage]) -> Selection {
   if root.is_empty() { Selection {} } else { enter(root, [], 0, :right) }
 }
 
-pub fn Selection.stages(self, root: [Stage]) -> [Stage] { chain_at(root, @path)[@start..@end] }
+pub fn Selection.stages(self, root: [Stage]) -> [Stage] {
+  claim result == reached_by(root, @path)[@start..@end]
+
+  chain_at(root, @path)[@start..@end]
+}
 
 pub fn Selection.is_whole_chain(self, root: [Stage]) -> Bool {
+  claim result == (@start == 0 and @end == reached_by(root, @path).size)
+
   @start == 0 and @end == chain_at(root, @path).size
 }
 
 // The group that this is inside, and which of its branches.
 pub fn Selection.parent(self) -> (Selection, Size)? {
+  claim if result is some((outer, branch)) {
+    @path == outer.path + [Turn { stage: outer.start, branch }] and outer.end == outer.start + 1
+  } else {
+    @path.is_empty()
+  }
+
   turn = try @path.last()
   (Selection.of_stage(@path[..@path.size - 1], turn.stage), turn.branch)
 }

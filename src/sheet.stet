@@ -186,6 +186,18 @@ pub fn Sheet.make_two_of_three(edit self, second: Name, third: Name) {
 
 // The group that's selected, or else the one around the selection, and where it is.
 pub fn Sheet.nearest_group(self) -> (Selection, Group)? {
+  claim if result is some((place, group)) {
+    reached_by(@root, place.path).get(place.start) == :group(group)
+      and place.end == place.start + 1
+      and if @stages() is [:group(_)] {
+        place == @selected
+      } else {
+        @selected.parent() is some((outer, _)) and place == outer
+      }
+  } else {
+    @selected.path.is_empty() and @stages() is not [:group(_)]
+  }
+
   if @stages() is [:group(group)] { return (@selected, group) }
   (outer, _) = try @selected.parent()
   (outer, group_at(chain_at(@root, outer.path), outer.start))
