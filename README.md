@@ -48,26 +48,64 @@ A supply has no block, so give it odds or a supply of its own in the list of par
 in each branch that uses it.
 
 ## What's proved
-These hold for every drawing, whenever the analysis finishes. src/service.stet defines "ends the
+These hold for every drawing, whenever the work finishes. src/service.stet defines "ends the
 service".
 
-- The report has every single failure and every pair that ends the service, and nothing else. It has
-  a pair only if neither member would end the service alone.
+**The report**
+- It has every single failure and every pair that ends the service, each once, and nothing else. It
+  has a pair only if neither member would end the service alone.
 - In that analysis, a part fails wherever it's drawn, and takes down all that it powers, directly or
   through other supplies.
 - If a group in the main chain has a block in every branch that relies on one part, that part is
   listed as a single failure.
 - A failure's odds are exactly your estimate, or the product of the two for a pair. Failures with no
-  estimate come first, and then likelier ones before less likely ones.
-- Moving blocks along a chain, or a branch within its group, never changes which single failures and
-  pairs end the service.
+  estimate come first, and then likelier ones before less likely ones. At equal odds, single
+  failures come before pairs, and then they go by name.
+- After every edit, undo and redo, the report and the list of parts are those of the current design.
+  Putting them on the screen or printing them is only tested.
+
+**The break**
+- Every listed failure has a break, at the first stage of the main chain that it stops. Half of a
+  pair has none. The blocks that stop are exactly those that failed or lost power. Drawing that, and
+  that it's the row you selected, are only tested.
+
+**Editing**
+
+Each of these is about the edit itself. That a key makes the right edit, on the blocks that are
+highlighted, is only tested.
+- Moving blocks along a chain, or a branch within its group, leaves the report the same, row for
+  row. That they do move is only tested.
+- Drawing a block, a spare, a group or a branch, changing how many must survive, and erasing each
+  make just that change, in that place. None of them changes any part's odds or supplies.
+- A block in series never hides a failure, and nor does erasing a branch that its group could spare.
+  A spare or a new branch never ends the service, and doesn't save it from a failure that stops the
+  new block too.
+- Odds and circles go to the parts that you chose, and change nothing else. A circled part stops
+  when its supply does. Removing circles changes only the chosen parts' supplies.
+- After a rename the same failures end the service, under the new name. Every part keeps its odds
+  and supplies, but for an erased one whose name was taken. A rename is refused just when another
+  part that's in use, or any other supply, has that name, and then nothing changes.
+- Every change can be undone. Undo and redo bring back exactly the design and the selection.
+
+**Names**
+- A typed name means the part that already has it, in any spelling, and a rename never makes a
+  second spelling. A file is refused if it spells a name in two ways. Which spellings count as one
+  name (case, spacing and invisible characters) is only tested.
+
+**The file**
+- Only saving writes a file, and nothing is saved unless the file was missing or held a valid design
+  when it was opened.
+- A save only succeeds if its write did, and the program tries to save before it exits.
+
+## What's checked at run time
+- A group needs between one and all of its branches, and has no empty one.
+- Odds are between 0 and 1.
+- After each edit, the whole design has one spelling for each part, and is shallow enough to save.
 
 ## What's only tested
-- That nothing is listed twice, and that ties keep their order when blocks move.
-- Reading the names and odds that you type, rounding odds for display, and the other editing keys.
-- The screen: the picture, the break, and that the report shown is the current drawing's.
-- Saving, including crashes, a failing disk and two programs on one file.
+- Reading the names and odds that you type, and rounding odds for display.
+- The keys, moving the selection, and all that's on the screen.
+- That a saved design reads back the same, and is printed if it can't be saved.
+- Saving through crashes, power cuts and a failing disk, and never over another program's change.
 
-That a group needs between one and all of its branches, and has no empty one, is checked at run
-time, as are a file's odds and names. With 300 blocks an edit takes under a tenth of a second, and
-with 1,000 under a second.
+With 300 blocks an edit takes under a tenth of a second, and with 1,000 under a second.
