@@ -123,6 +123,31 @@ test "each change is saved as she works, and another program's change isn't over
   expect Stdout.out.contains("Not saved: another program") and Stdout.out.contains(`"block": "B"`)
 }
 
+// She draws A, which is saved, and then another program has its turn before she quits.
+fn quit_after(meddle: fn() fails io.Error) -> u8 {
+  run_as_written()
+  Stdin.after(1s, "sA\r")
+  Stdin.after(3s, "q")
+  (exit_code, _) = tasks.all(
+    () => main(),
+    () => {
+      _ = tasks.sleep(2s)
+      meddle()
+    },
+  )
+
+  exit_code
+}
+
+test "a file that's removed after her last change is written again when she quits" {
+  expect quit_after(() => io.remove("satellite.json")) == 0 and saved_drawing() == "A"
+}
+
+test "if it's replaced after her last change, her design is printed when she quits" {
+  expect quit_after(() => io.save("satellite.json", `{"chain":[{"block":"Theirs"}]}`)) == 1
+  expect saved_drawing() == "Theirs" and Stdout.out.contains(`"block": "A"`)
+}
+
 test "the warning goes once the file can be saved again" {
   run_as_written()
   Stdin.after(1s, "sA\r")
