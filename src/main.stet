@@ -93,6 +93,9 @@ fn edit_design(take file: DesignFile, take saved: Design) -> u8 {
 fn save_or_print(edit state: State) -> Bool {
   claim if result { state.is_saved() } else { Console.print called }
 
+  // An earlier save isn't enough, since the file may have been removed or replaced after it.
+  claim if result and old state.app.revision != 0 { DesignFile.save returned _ }
+
   state.save() catch problem {
     Console.print(state.app.study.design.to_json() catch _ {
       panic("each edit was checked to fit a file")
