@@ -35,6 +35,8 @@
 - A rename never merges two parts, so a name that's in use is refused. So is the name of an erased
   part's supply. Taking the name of any other erased part forgets that part's odds and supplies.
 - An empty drawing has no failures. `--report` on a missing file is an error.
-- If another program has changed the file, or it can't be written, the screen says "Not saved". If
-  that's still so at the end, the design is printed to the terminal and the exit code is 1.
+- If a save finds that another program has changed the file, or it can't be written, the screen says
+  "Not saved". A file that has been removed is written again.
+- A session that changed anything saves once more as it ends. If that fails, the design is printed
+  to the terminal and the exit code is 1.
 - An edit is refused if it would nest groups more than 127 deep, which a file can't hold.

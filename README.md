@@ -95,7 +95,8 @@ highlighted, is only tested.
 **The file**
 - Only saving writes a file, and nothing is saved unless the file was missing or held a valid design
   when it was opened.
-- A save only succeeds if its write did, and the program tries to save before it exits.
+- A save only succeeds if its write did. If you changed anything, the program saves once more as it
+  exits, whatever it saved before, or else prints. That what it prints is the design is only tested.
 
 ## What's checked at run time
 - A group needs between one and all of its branches, and has no empty one.

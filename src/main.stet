@@ -32,17 +32,16 @@ const save_interval = 250ms
 claim never uses files except [files.read, DesignFile.save]
 claim before DesignFile.save(_, _) { storage.open returned _ }
 
-// `saved_revision` is the revision of the design that the file holds.
+// `saved_revision` is the revision of the design that was last written to the file.
 type State { app: App, file: DesignFile, saved_revision: Int = 0 }
 
 fn State.is_saved(self) -> Bool { @saved_revision == @app.revision }
 
 fn State.save(edit self) {
   claim before DesignFile.save(_, current) { identical(current, old @app.study.design) }
-  claim @is_saved() == succeeds
-  claim if succeeds and not (old self).is_saved() { DesignFile.save returned _ }
+  claim @is_saved() == (succeeds or (old self).is_saved())
+  claim if succeeds { DesignFile.save returned _ }
 
-  if @is_saved() { return }
   @file.save(@app.study.design)
   @saved_revision = @app.revision
 }
@@ -89,13 +88,15 @@ fn edit_design(take file: DesignFile, take saved: Design) -> u8 {
   if save_or_print(edit state) { exit_code } else { 1 }
 }
 
-// Returns whether the design is in its file.
+// Returns whether all of her changes are in the file.
 fn save_or_print(edit state: State) -> Bool {
-  claim if result { state.is_saved() } else { Console.print called }
+  claim if result { state.app.revision == 0 or state.is_saved() } else { Console.print called }
 
   // An earlier save isn't enough, since the file may have been removed or replaced after it.
   claim if result and old state.app.revision != 0 { DesignFile.save returned _ }
 
+  // Just looking at a design leaves its file alone.
+  if state.app.revision == 0 { return true }
   state.save() catch problem {
     Console.print(state.app.study.design.to_json() catch _ {
       panic("each edit was checked to fit a file")
