@@ -297,6 +297,14 @@ test "a break that's off the screen is scrolled to, and the arrows visit each st
   expect tester.press(right).text().contains("[Near]")
 }
 
+test "a finding that's selected again shows its break, wherever the arrows had scrolled to" {
+  var tester = Tester(Design { chain: drawn("Near A {"(B | C | D) ".repeat(20)} (A | Far | C)") })
+  expect tester.press("\t").text().contains("[Near]")
+  expect tester.press(right).text().contains("[Far]")
+  tester.press("\x1b")
+  expect tester.press("\t").text().contains("[Near]")
+}
+
 expect example_after("l").text().contains("Rx A: 4%, needs power from Bus A and Battery")
 
 test "the help fits a small terminal, and takes the keys while it's open" {
