@@ -305,6 +305,36 @@ test "a finding that's selected again shows its break, wherever the arrows had s
   expect tester.press("\t").text().contains("[Near]")
 }
 
+// The parts whose failure is on show, which is none while the drawing has the focus.
+fn Tester.supposed(self) -> List<Name> {
+  match @session.focused_name() else "" {
+    "report" => @state.study.findings[@state.finding_row].failure.names()
+    "parts" => [@state.study.parts_in_use[@state.part_row]]
+    else => []
+  }
+}
+
+fn Tester.drawing_panel(edit self) -> Text { @screen().cut_text("╭ Ends the service").0 }
+
+test "a failure that has just been selected looks as it does in a new session" (seed: u64) {
+  var rng = random.new(seed)
+  var tester = Tester(Design { chain: drawn("A B {"(A | B | C D E F G H) ".repeat(6)} B A") })
+  tester.press("o1%\r")  // Undoing this reorders the report.
+  keys: List<Text> = [arrows[0], down, "\t", "\t", "\x1b[Z", "\x1b", "u", "U"]
+  for _ in 0..20 {
+    tester.press(right.repeat(rng.below(4)))
+    before = tester.supposed()
+    tester.press(keys[rng.below(keys.size)])
+    if tester.supposed().is_empty() or tester.supposed() == before { continue }
+
+    var fresh = Tester(tester.state.study.design)
+    fresh.state.finding_row = tester.state.finding_row
+    fresh.state.part_row = tester.state.part_row
+    fresh.press(if tester.session.focused_name() == "report" { "\t" } else { "\t\t" })
+    expect tester.drawing_panel() == fresh.drawing_panel()
+  }
+}
+
 expect example_after("l").text().contains("Rx A: 4%, needs power from Bus A and Battery")
 
 test "the help fits a small terminal, and takes the keys while it's open" {
