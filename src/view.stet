@@ -32,8 +32,11 @@ const warning = Style { color: :red, bold: true }
 
 // This runs again after every key, so it changes the state only inside a handler.
 pub fn show(edit state: App, title: Str) {
-  ui.intercept_keys(_ => {
+  ui.intercept_keys(event => {
     state.notice.clear()
+
+    // Any other key may select another failure, which has to start at its break.
+    if event is not :key(:left | :right, _) { state.spot = 0 }
     false
   })
 
@@ -204,25 +207,29 @@ fn part_keys(edit state: App, names: [Name]) {
 
 fn findings_list(edit state: App) {
   findings = state.study.findings
-  row = ui.table_list("report", report_columns, findings.size, state.finding_row, (at, column) => {
-    finding = findings[at]
-    style = Style { color: if finding.failure is :single(_) { :red } else { :usual } }
-    ui.label(finding.cells(at + 1)[column], style: style, align: report_columns[column].align)
-  })
+  state.finding_row = ui.table_list(
+    "report",
+    report_columns,
+    findings.size,
+    state.finding_row,
+    (at, column) => {
+      finding = findings[at]
+      style = Style { color: if finding.failure is :single(_) { :red } else { :usual } }
+      ui.label(finding.cells(at + 1)[column], style: style, align: report_columns[column].align)
+    },
+  )
 
-  if row != state.finding_row { (state.finding_row, state.spot) = (row, 0) }
   outage_keys(edit state)
 }
 
 fn parts_list(edit state: App) {
   names = state.study.parts_in_use
-  row = ui.list("parts", names.size, state.part_row, at => ui.row(gap: 1, () => {
+  state.part_row = ui.list("parts", names.size, state.part_row, at => ui.row(gap: 1, () => {
     estimate = parts.odds_of(state.study.design.parts, names[at])
     ui.label(names[at], width: :fill)
     ui.label(odds.estimate_text(estimate), style: if estimate is none { warning } else { Style {} })
   }))
 
-  if row != state.part_row { (state.part_row, state.spot) = (row, 0) }
   outage_keys(edit state)
   if state.chosen_part() is some(name) { part_keys(edit state, [name]) }
 }
