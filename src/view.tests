@@ -297,6 +297,13 @@ test "a break that's off the screen is scrolled to, and the arrows visit each st
   expect tester.press(right).text().contains("[Near]")
 }
 
+test "the break is shown, and not a block of the same part whose spare takes over" {
+  chain = drawn("((A | Spare) {"(C | D | E) ".repeat(20)} A Beyond | B)")
+  var tester = Tester(Design { chain })
+  screen = tester.press("\t").text()
+  expect screen.contains("Service ends if A and B fail.") and screen.contains("·[Beyond]")
+}
+
 test "a finding that's selected again shows its break, wherever the arrows had scrolled to" {
   var tester = Tester(Design { chain: drawn("Near A {"(B | C | D) ".repeat(20)} (A | Far | C)") })
   expect tester.press("\t").text().contains("[Near]")
