@@ -1,5 +1,6 @@
 import random
 import extra/term_ui as ui
+import ./analysis
 import ./notation { circled, drawn, random_chain, random_parts }
 
 fn whole(picture: Picture) -> Frame {
@@ -76,6 +77,35 @@ test "OUT is cut off just when the service ends" (seed: u64) {
   outage = Outage(random_design, ["A", "B"])
   text = whole(Picture.of_outage(random_design, outage)).text()
   expect text.contains("·OUT") == (outage.break_at is not none)
+}
+
+// The stopped blocks that nothing makes up for, since every group around them has stopped too.
+fn cutting_blocks(chain: [Stage], path: [Turn], outage: Outage) -> List<Selection> {
+  var found = List<Selection>()
+  for at, stage in chain {
+    if stage.works(outage.down) { continue }
+    match stage {
+      :block(_) => found.push(Selection.of_stage(path, at))
+      :group(group) => for branch, inner in group.branches {
+        found.append(cutting_blocks(inner, path + [Turn { stage: at, branch }], outage))
+      }
+    }
+  }
+
+  found
+}
+
+test "an outage that ends the service is shown from the first block that cuts the path" (
+  seed: u64,
+) {
+  var rng = random.new(seed)
+  random_design = Design { chain: random_chain(edit rng), parts: random_parts(edit rng) }
+  for failure in analysis.fatal_failures(random_design.chain, random_design.parts) {
+    outage = Outage(random_design, failure.names())
+    cut = cutting_blocks(random_design.chain, [], outage)[0]
+    expect Picture.of_outage(random_design, outage).spots[0]
+      == Picture.new(random_design, cut).spots[0]
+  }
 }
 
 test "an outage crosses out each block that has stopped, and no other" (seed: u64) {
