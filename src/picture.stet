@@ -43,10 +43,14 @@ type Painter {
   outage: Outage = Outage { failed: [], down: Set(), break_at: none },
   // The state of the wire that's being drawn.
   signal: Signal = :idle,
+  // Whether that wire is in a group that still works, so that nothing on it can be the break.
+  is_spared: Bool = false,
   // The circles' labels, in the order that they were given colors.
   circles: List<Text> = [],
   marks: List<Mark> = [],
   spots: List<Point> = [],
+  // Which of those is the first to cut the path.
+  break_spot: Size? = none,
 }
 
 fn Painter.new(design: Design) -> Painter {
@@ -61,11 +65,7 @@ pub fn Picture.new(design: Design, selected: Selection) -> Picture {
 }
 
 pub fn Picture.of_outage(design: Design, outage: Outage) -> Picture {
-  var picture = Painter { ..Painter(design), outage, signal: :live }.finish(design.chain)
-  ahead = diagram.block_names(design.chain[..(outage.break_at else 0)])
-  harmless = ahead.count(name => outage.down.has(name))
-  picture.spots = picture.spots[harmless..] + picture.spots[..harmless]
-  picture
+  Painter { ..Painter(design), outage, signal: :live }.finish(design.chain)
 }
 
 fn Painter.finish(take self, root: [Stage]) -> Picture {
@@ -73,7 +73,8 @@ fn Painter.finish(take self, root: [Stage]) -> Picture {
   extent = @chain(root, [], start, 0)
   end_style = if @signal is :dead { failed_style } else { Style { ..@signal.style, bold: true } }
   columns = @put(extent.right, 1, "OUT", end_style)
-  Picture { marks: @marks, columns, rows: extent.bottom, spots: @spots }
+  first = @break_spot else 0
+  Picture { marks: @marks, columns, rows: extent.bottom, spots: @spots[first..] + @spots[..first] }
 }
 
 // Returns the column after the text.
@@ -170,6 +171,7 @@ fn Painter.block_width(self, name: Name) -> Int {
 fn Painter.block(edit self, name: Name, is_selected: Bool, left: Int, top: Int) -> Int {
   width = @block_width(name)
   is_down = @outage.down.has(name)
+  if is_down and not @is_spared and @break_spot is none { @break_spot = @spots.size }
   if is_selected or is_down {
     @spots.push(Point { column: left + width / 2, row: top + 1 })
   }
@@ -199,7 +201,11 @@ fn Painter.group(
   left: Int,
   top: Int,
 ) -> Extent {
-  entering = @signal
+  working = group.working_branches(@outage.down)
+  is_broken = working < group.needed
+  (entering, was_spared) = (@signal, @is_spared)
+  @is_spared = was_spared or not is_broken
+
   var ends = List<BranchEnd>(), bottom = top, join = left
   for branch, chain in group.branches {
     @signal = entering
@@ -213,8 +219,7 @@ fn Painter.group(
     @wire(end.column, join, end.row)
   }
 
-  working = group.working_branches(@outage.down)
-  is_broken = working < group.needed
+  @is_spared = was_spared
   @signal = if is_broken { :dead } else { entering }
   @bus(ends, left, "├", "└", entering.style)
   @bus(ends, join, "┤", "┘", @signal.style)
