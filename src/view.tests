@@ -114,6 +114,12 @@ test "a name that's typed again is the same part, and the prompt says so" {
   expect after_typing("sA\rgGyro\rgyro\r").failures() == "Gyro"
 }
 
+test "the prompt knows the second of three, which isn't drawn yet" {
+  var tester = after_typing("sA\rgGyro\rgy")
+  expect tester.screen().contains("A separate part from Gyro.")
+  expect tester.press("ro").text().contains("The same part as Gyro.")
+}
+
 test "every question that takes a name knows the part by another spelling" {
   keys = each("sbu s", "Sbu s", "pbu s", "bbu s", "nbu s", "cbu s", "gbu s\rC", "gC\rbu s")
   tester = after_typing("sBus\rsA\rpB\r{keys}\r")
