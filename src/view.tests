@@ -120,6 +120,27 @@ test "the prompt knows the second of three, which isn't drawn yet" {
   expect tester.press("ro").text().contains("The same part as Gyro.")
 }
 
+test "at every question, the prompt calls a name the same part just if it adds none" {
+  (keys, second): (Text, Text) = each(
+    ("s", "A"),
+    ("S", "A"),
+    ("p", "A"),
+    ("b", "A"),
+    ("n", "A"),
+    ("c", "A"),
+    ("gA\r", "A"),
+    ("gNew\r", "New"),
+    ("gold\r", "Old"),
+  )
+  var tester = after_typing("sA\rcBus\rsOld\ro1%\rxpB\r")
+  named = tester.state.study.parts_in_use + [second]
+  screen = tester.press(keys + each("a", "b us", "OLD", "new", "Other")).text()
+  tester.press("\r")
+  expect tester.state.question is none
+  expect screen.contains("The same part as")
+    == tester.state.study.parts_in_use.all(name => named.has(name))
+}
+
 test "every question that takes a name knows the part by another spelling" {
   keys = each("sbu s", "Sbu s", "pbu s", "bbu s", "nbu s", "cbu s", "gbu s\rC", "gC\rbu s")
   tester = after_typing("sBus\rsA\rpB\r{keys}\r")
