@@ -253,17 +253,22 @@ fn App.apply_answer(edit self, question: Question) {
     :spare => @draw_answer((drawing, name) => drawing.add_spare(name))
     :branch => @draw_answer((drawing, name) => drawing.add_branch(name))
     :second_of_three => @ask(:third_of_three(@named_part()))
-    :third_of_three(second) => @draw_answer((drawing, name) => {
-      // The second isn't in the design yet, so its spelling has to be matched here.
-      drawing.make_two_of_three(
-        second,
-        if design.is_same_name(second, name) { second } else { name },
-      )
-    })
+    :third_of_three(second) => {
+      third = @answered_part(question) else fail BadAnswer { reason: no_name }
+      @redraw(drawing => drawing.make_two_of_three(second, third))
+    }
     :estimate(names) => @estimate(names)
     :supply(names) => @circle(names)
     :rename(name) => @rename(name)
   }
+}
+
+// The part that the answer so far means. The second of three isn't in the design yet, so its
+// spelling has to be matched here.
+pub fn App.answered_part(self, question: Question) -> Name? {
+  name = try @study.design.resolve(@answer)
+  if question is :third_of_three(second) and design.is_same_name(second, name) { return second }
+  name
 }
 
 fn App.named_part(self) -> Name {

@@ -53,7 +53,7 @@ fn hint(state: App, question: Question) -> Text {
     :rename(_) => "It's renamed wherever it appears."
     :supply(_) if state.answer.is_blank() and state.last_supply is some(last) =>
       "Enter alone uses {last} again."
-    else => name_hint(state)
+    else => name_hint(state, question)
   }
 }
 
@@ -71,9 +71,11 @@ fn odds_hint(state: App, names: [Name]) -> Text {
 }
 
 // A slip in a name would make one part look like two, so this says which it's going to be.
-fn name_hint(state: App) -> Text {
-  name = state.study.design.resolve(state.answer) else return "Enter accepts, and Esc cancels."
-  if state.study.parts_in_use.has(name) {
+fn name_hint(state: App, question: Question) -> Text {
+  name = state.answered_part(question) else return "Enter accepts, and Esc cancels."
+  var in_use = copy state.study.parts_in_use
+  if question is :third_of_three(second) { in_use.push_unique(second) }
+  if in_use.has(name) {
     return "The same part as {name}. It fails everywhere at once."
   }
 
@@ -81,6 +83,6 @@ fn name_hint(state: App) -> Text {
     return "{name} was here before, and comes back with its odds and supplies."
   }
 
-  similar = state.study.parts_in_use.filter(known => key_of(known).contains(key_of(name)))
+  similar = in_use.filter(known => key_of(known).contains(key_of(name)))
   if similar.is_empty() { "A separate part." } else { "A separate part from {similar.join(", ")}." }
 }
