@@ -52,6 +52,12 @@ test "nor can a file have such a second part" {
   expect Design.from_json(twice.to_json()) fails BadName.spelled_twice("Rx A", _)
 }
 
+test "a name can be pasted with marks for the direction of text, which are dropped" {
+  design = Design { chain: [:block("Rx A")] }
+  expect design.resolve(each("Rx A\u{200e}", "\u{202a}Rx A\u{202c}")) == "Rx A"
+  expect design.resolve("\u{202e}Rx B") == "Rx B"
+}
+
 test "a tidy name stays as it is" (typed: Text) {
   if tidy_name(typed) is some(name) { expect tidy_name(name) == name }
 }
