@@ -58,6 +58,19 @@ test "a name can be pasted with marks for the direction of text, which are dropp
   expect design.resolve("\u{202e}Rx B") == "Rx B"
 }
 
+test "no space or invisible character in Unicode changes which part is meant" {
+  design = Design { chain: [:block("Rx A")] }
+  for code in u32(0)..=0x10ffff {
+    char = Char.of(code) else continue
+    if char.is_space() or unicode.is_default_ignorable(char) {
+      expect design.resolve("{char}R{char}x A{char}") == "Rx A"
+      expect design.resolve("{char}") is none
+      expect design.resolve("B{char}") is some(new)
+        and not new.chars.any(kept => kept.is_unsafe_to_print())
+    }
+  }
+}
+
 test "a tidy name stays as it is" (typed: Text) {
   if tidy_name(typed) is some(name) { expect tidy_name(name) == name }
 }
