@@ -273,16 +273,17 @@ pub fn key_of(name: Str) -> Text {
   unicode.name_key(visible)
 }
 
-// Leaves one space between words and none around them. Returns none if that isn't a name.
+// Leaves one space between words and none around them, and drops the invisible marks that would
+// change the direction of text. Returns none if that isn't a name.
 pub fn tidy_name(typed: Str) -> Name? {
   var spaced = ""
   for char in typed.chars {
     if char.is_space() {
       spaced.push(' ')
-    } else if char.is_unsafe_to_print() {
-      return none
-    } else {
+    } else if not char.is_unsafe_to_print() {
       spaced.push_char(char)
+    } else if not unicode.is_default_ignorable(char) {
+      return none
     }
   }
 

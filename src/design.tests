@@ -28,6 +28,7 @@ test "a file can't spell a part in two ways" {
   ) fails BadName.spelled_twice("Rx", "RX")
   expect Design.from_json(`{"chain":[{"block":"Rx "}]}`) fails BadName.malformed("Rx ")
   expect Design.from_json(`{"chain":[{"block":""}]}`) fails BadName.malformed("")
+  expect Design.from_json(`{"chain":[{"block":"R\u202ex"}]}`) fails BadName.malformed(_)
 }
 
 test "a typed name means the same part whatever its case and spacing" {
