@@ -312,6 +312,17 @@ test "every row of the report shows its own break" {
   }
 }
 
+// The words in the drawing's panel, without its border, as if they were on one line.
+fn Tester.panel_words(edit self) -> Text {
+  @drawing_panel().replace("│", " ").words().list().join(" ")
+}
+
+test "a pair of long names can be read in full, though its row is cut short" {
+  tube = "Travelling wave tube amplifier"
+  var tester = after_typing("s{tube} A\rp{tube} B\r\t")
+  expect tester.panel_words().contains("Service ends if {tube} A and {tube} B fail.")
+}
+
 test "choosing a part shows whether its spare takes over" {
   screen = example_after("\t\t").text()
   expect screen.contains("Service continues if Amp fails.") and screen.contains("─OUT")
