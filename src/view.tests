@@ -3,7 +3,7 @@ import random
 import extra/tui { Frame }
 import ./design { Design }
 import ./diagram { Group }
-import ./notation { drawn, written }
+import ./notation { circled, drawn, written }
 
 const down = "\x1b[B"
 const right = "\x1b[C"
@@ -321,6 +321,26 @@ test "a pair of long names can be read in full, though its row is cut short" {
   tube = "Travelling wave tube amplifier"
   var tester = after_typing("s{tube} A\rp{tube} B\r\t")
   expect tester.panel_words().contains("Service ends if {tube} A and {tube} B fail.")
+}
+
+test "a selected failure is named in full beside its break, for names of up to a line" {
+  stem = "Solar ".repeat(each(0..=12))
+  var tester = after_typing("s{stem}A\rp{stem}B\rc{stem}P\rws{stem}C\r\t")
+  expect tester.state.study.findings.size == 3
+  for finding in copy tester.state.study.findings {
+    shown = tester.panel_words()
+    expect shown.contains("Service ends if {finding.failure.names().join(" and ")} fail")
+    expect shown.contains("✗")
+    tester.press(down)
+  }
+}
+
+test "a long list of blocks without power leaves room for the drawing" {
+  names = List.filled_by(200, at => "Unit{at}")
+  known = circled(names.map(name => (name, "Bus")))
+  var tester = Tester(Design { chain: drawn(names.join(" ")), parts: known })
+  screen = tester.press("\t").text()
+  expect screen.contains("Service ends if Bus fails.") and screen.contains("✗Unit0✗")
 }
 
 test "choosing a part shows whether its spare takes over" {
