@@ -27,6 +27,9 @@ const report_columns = [
   ui.TableColumn { title: report.headings[4] },
 ]
 
+// A row of the report may be cut short, so there's room under the drawing for two long names.
+const description_rows = 3
+
 const muted = Style { dim: true }
 const warning = Style { color: :red, bold: true }
 
@@ -158,7 +161,9 @@ fn outage_canvas(state: App, outage: Outage) {
   })
 
   color: tui.Color = if outage.break_at is none { :green } else { :red }
-  ui.label(outage.description(), style: Style { color, bold: true }, align: :center)
+  ui.column(height: :at_most(description_rows), () => {
+    ui.text(outage.description(), style: Style { color, bold: true }, align: :center)
+  })
 }
 
 // In a drawing that's larger than the screen, these go from one stopped block to the next.
