@@ -33,6 +33,11 @@ test "branches hang below the first, and neighbors on one supply share a circle"
   ]
 }
 
+test "a supply with & in its name doesn't share a circle with two others" {
+  circles = circled([("A", "P & Q"), ("B", "P"), ("B", "Q")])
+  expect shown(Design { chain: drawn("A B"), parts: circles })[1] == "IN─┼[A]──┼─┼[B]──┼─OUT"
+}
+
 test "a selected group is highlighted, with all that's in it" {
   picture = Picture.new(Design { chain: drawn("A (B | (C | D)) E") }, Selection.of_stage([], 1))
   expect ui.highlighted_text(whole(picture)).words().list() == ["[B]", "[C]", "[D]"]
