@@ -38,6 +38,20 @@ test "a supply with & in its name doesn't share a circle with two others" {
   expect shown(Design { chain: drawn("A B"), parts: circles })[1] == "IN─┼[A]──┼─┼[B]──┼─OUT"
 }
 
+// A file may list a part's supplies in any order, and one of them twice.
+fn any_supplies() -> List<Name> {
+  var supplies = List<Name>()
+  for _ in 0..each(0..=2) { supplies.push(each("P", "Q", "P & Q")) }
+  supplies
+}
+
+test "neighbors share a circle just if they have the same supplies" {
+  (ours, theirs) = (any_supplies(), any_supplies())
+  known = circled(ours.map(supply => ("A", supply)) + theirs.map(supply => ("B", supply)))
+  wire = shown(Design { chain: drawn("A B"), parts: known })[1]
+  expect wire.contains("[A]─[B]") == (Set.of(ours) == Set.of(theirs))
+}
+
 test "a selected group is highlighted, with all that's in it" {
   picture = Picture.new(Design { chain: drawn("A (B | (C | D)) E") }, Selection.of_stage([], 1))
   expect ui.highlighted_text(whole(picture)).words().list() == ["[B]", "[C]", "[D]"]
