@@ -45,8 +45,8 @@ type Painter {
   signal: Signal = :idle,
   // Whether that wire is in a group that still works, so that nothing on it can be the break.
   is_spared: Bool = false,
-  // The circles' labels, in the order that they were given colors.
-  circles: List<Text> = [],
+  // The circles' supplies, in the order that they were given colors.
+  circles: List<List<Name>> = [],
   marks: List<Mark> = [],
   spots: List<Point> = [],
   // Which of those is the first to cut the path.
@@ -98,13 +98,13 @@ fn Painter.chain(edit self, chain: [Stage], path: [Turn], left: Int, top: Int) -
         at += 1
       }
       :block(name) => {
-        label = @circle_label(name)
+        supplies = @supplies(name)
         var names: List<Name> = [name]
-        while chain.get(at + names.size) is some(:block(next)) and @circle_label(next) == label {
+        while chain.get(at + names.size) is some(:block(next)) and @supplies(next) == supplies {
           names.push(next)
         }
 
-        right = @circle(label, names, path, at, right, top)
+        right = @circle(supplies, names, path, at, right, top)
         at += names.size
       }
     }
@@ -115,22 +115,28 @@ fn Painter.chain(edit self, chain: [Stage], path: [Turn], left: Int, top: Int) -
   Extent { right, bottom }
 }
 
-fn Painter.circle_label(self, name: Name) -> Text { supplies_of(@parts, name).sorted().join(" & ") }
+// In order and each once, so that the same supplies make the same list.
+fn Painter.supplies(self, name: Name) -> List<Name> {
+  var supplies = supplies_of(@parts, name).sorted()
+  supplies.dedup()
+  supplies
+}
 
-// Draws a run of blocks that starts at stage `first`, with a circle unless the label is empty.
+// Draws a run of blocks that starts at stage `first`, with a circle unless they have no supplies.
 fn Painter.circle(
   edit self,
-  label: Str,
+  supplies: List<Name>,
   names: [Name],
   path: [Turn],
   first: Size,
   left: Int,
   top: Int,
 ) -> Int {
+  label = supplies.join(" & ")
   inner = max(names.sum(name => @block_width(name) + 1) - 1, display_width(label))
   var right = left
   if not label.is_empty() {
-    color = @circle_color(label)
+    color = @circle_color(supplies)
     style = if @is_unpowered(names[0]) { stopped_style } else { Style { color } }
     @put(left, top, "╭{centered(label, inner, "╌")}╮", style)
     @put(left, top + 2, "╰{"╌".repeat(inner)}╯", style)
@@ -146,9 +152,9 @@ fn Painter.circle(
   if label.is_empty() { right } else { @wire(right, left + inner + 1, top + 1) + 1 }
 }
 
-fn Painter.circle_color(edit self, label: Str) -> Color {
-  @circles.push_unique(label)
-  at = @circles.find(label) else panic("the label was just added")
+fn Painter.circle_color(edit self, supplies: List<Name>) -> Color {
+  @circles.push_unique(supplies)
+  at = @circles.find(supplies) else panic("the circle was just added")
   circle_colors[at % circle_colors.size]
 }
 
