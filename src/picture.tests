@@ -139,3 +139,16 @@ test "an outage crosses out each block that has stopped, and no other" (seed: u6
       == if outage.down.has(name) { (times_drawn, 0) } else { (0, times_drawn) }
   }
 }
+
+test "only what has failed is highlighted, and not what has lost power with it" (seed: u64) {
+  var rng = random.new(seed)
+  random_design = Design { chain: random_chain(edit rng, 2), parts: random_parts(edit rng) }
+  outage = Outage(random_design, ["A", "B"])
+  highlighted = ui.highlighted_text(whole(Picture.of_outage(random_design, outage)))
+  text = highlighted.replace(" ", "")
+  names = diagram.block_names(random_design.chain)
+  for name in names {
+    expect text.count("✗{name}✗")
+      == if name is "A" | "B" { names.count(other => other == name) } else { 0 }
+  }
+}
