@@ -74,7 +74,7 @@ service".
 Each of these is about the edit itself. That a key makes the right edit, on the blocks that are
 highlighted, is only tested.
 - Moving blocks along a chain, or a branch within its group, leaves the report the same, row for
-  row. That they do move is only tested.
+  row. They do move one place, and the move is refused just when there's nothing to move past.
 - Drawing a block, a spare, a group or a branch, changing how many must survive, and erasing each
   make just that change, in that place. None of them changes any part's odds or supplies.
 - A block in series never hides a failure, and nor does erasing a branch that its group could spare.

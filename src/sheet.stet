@@ -292,9 +292,51 @@ pub fn Sheet.erase(edit self) {
   }
 }
 
+// Whether there's a stage beside the selection, or a branch beside its branch, to move past.
+spec fn Sheet.has_room(self, direction: Direction) -> Bool {
+  match direction {
+    :left => @selected.start > 0
+    :right => @selected.end < reached_by(@root, @selected.path).size
+    :up | :down => @selected.parent() is some((outer, branch))
+      and reached_by(@root, outer.path).get(outer.start) is some(:group(group))
+      and group.branches.get(if direction is :up { branch - 1 } else { branch + 1 }) is not none
+  }
+}
+
+// Whether the blocks that were selected still are, and in the next place along their chain.
+spec fn Sheet.is_moved_along(self, was: Sheet, is_forward: Bool) -> Bool {
+  step = if is_forward { 1 } else { -1 }
+  @selected.path == was.selected.path
+    and @selected.start == was.selected.start + step
+    and @selected.end == was.selected.end + step
+    and every at in was.selected.start..was.selected.end {
+      reached_by(@root, @selected.path).get(at + step)
+        == reached_by(was.root, @selected.path).get(at)
+    }
+}
+
+// Whether the branch that holds the selection has changed places with the next one.
+spec fn Sheet.is_moved_across(self, was: Sheet, is_down: Bool) -> Bool {
+  some((outer, branch)) = was.selected.parent() else return false
+  some(:group(before)) = reached_by(was.root, outer.path).get(outer.start) else return false
+  some(:group(after)) = reached_by(@root, outer.path).get(outer.start) else return false
+  other = if is_down { branch + 1 } else { branch - 1 }
+  after.branches.get(other) == before.branches.get(branch)
+    and after.branches.get(branch) == before.branches.get(other)
+    and @selected.path.last() is some(turn)
+    and turn.branch == other
+}
+
 // Moves the selection along its chain, or moves its branch up or down its group.
 pub fn Sheet.shift(edit self, direction: Direction) {
   claim fail_alike(@root, old @root)
+  claim succeeds == (old self).has_room(direction)
+  claim if succeeds {
+    match direction {
+      :left | :right => @is_moved_along(old self, direction is :right)
+      :up | :down => @is_moved_across(old self, direction is :down)
+    }
+  }
 
   match direction {
     :left | :right => @shift_along(direction is :right)
@@ -304,6 +346,8 @@ pub fn Sheet.shift(edit self, direction: Direction) {
 
 fn Sheet.shift_along(edit self, is_forward: Bool) {
   claim fail_alike(@root, old @root)
+  claim succeeds == (old self).has_room(if is_forward { :right } else { :left })
+  claim if succeeds { @is_moved_along(old self, is_forward) }
 
   Selection { path, start, end } = copy @selected
   chain = chain_at(@root, path)
@@ -327,6 +371,8 @@ fn exchanged(chain: [Stage], start: Size, middle: Size, end: Size) -> Chain {
 
 fn Sheet.shift_branch(edit self, is_down: Bool) {
   claim fail_alike(@root, old @root)
+  claim succeeds == (old self).has_room(if is_down { :down } else { :up })
+  claim if succeeds { @is_moved_across(old self, is_down) }
 
   (outer, branch) = @selected.parent() else fail Refusal.no_room
   var chain = copy chain_at(@root, outer.path)
