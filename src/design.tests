@@ -7,6 +7,18 @@ test "a design reads back from its file" (seed: u64) {
   expect Design.from_json(design.to_json()) == design
 }
 
+test "and so does one with any names and odds that she can type" (
+  block: Text,
+  supply: Text,
+  estimate: Odds,
+) {
+  name = Design {}.resolve(block) else return
+  var design = Design { chain: [:block(name)] }
+  design.estimate([name], estimate)
+  if design.resolve(supply) is some(power) { design.circle([name], power) }
+  expect Design.from_json(design.to_json()) == design
+}
+
 test "a group that can't be drawn is refused" {
   group = each(
     `"needed":3,"branches":[[{"block":"A"}],[{"block":"B"}]]`,
