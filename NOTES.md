@@ -5,9 +5,16 @@
   it needs both, which can overstate a risk but can't hide one. To say that either will do, draw
   the two supplies as parallel blocks in front of the part.
 - **Where does a failure with no estimate rank?** Here it comes first, marked `?`, since it may be
-  the likeliest. The program never makes up odds.
+  the likeliest. The program never makes up odds. So a pair of an unrated part and a 0.001% part
+  ranks above a 50% single failure, though it can't be likelier. It could rank at 0.001% instead.
 - **Are "Rx A" and "RxA" one part?** Here they are, since a slip that made them two could hide a
   risk. The price is that "Bus 1 2" and "Bus 12" can't be two parts.
+- **Are names that only look alike one part?** Here they aren't. "Rx-A" is another part than "Rx A",
+  and than "Rx-A" pasted with a non-breaking hyphen, so one part can pass for two. Only the prompt's
+  "A separate part" warns of it. Merging them would get files that have both refused.
+- **Should a design that can't be saved go to a second file?** Here it's only printed at the end,
+  since the program writes no file but the one that was named. So the changes since "Not saved"
+  appeared are lost if the terminal's window is closed.
 
 ## Rules that must always hold
 1. Every single failure and every pair that ends the service is listed, and nothing else is.
@@ -20,14 +27,16 @@
 
 ## Other rules
 - Names that differ only in case, spacing or invisible characters are the same part. A file that
-  spells one in two ways is refused.
+  spells one in two ways is refused. Marks for the direction of text are dropped from a typed name.
 - A circle belongs to the part and not to one block, so it appears wherever that part is drawn.
 - Failures are taken to be independent, and odds are for the part's own failure, without its supply's.
 - Odds are kept to twelve decimal places. Odds that would round to zero are refused, and a failure
   whose odds are zero is still listed.
-- At equal odds, single failures come before pairs, and then they go by name.
+- At equal odds, single failures come before pairs, and then they go by name, with capitals first.
 - The program lays the drawing out. Moving a block means changing its place in its chain, or its
   branch's place in its group.
+- A selected failure is scrolled to the first stopped block that no spare makes up for. Left and
+  Right go to the other stopped blocks, and any other key goes back to that one.
 - A spare for one member of a two-of-three group backs up that member. It isn't a fourth member.
 - Erasing a whole branch removes it, and leaves no bare wire. The group needs as many branches as
   before, or all that are left if that's fewer. A group with one branch left becomes that branch.

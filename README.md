@@ -56,8 +56,8 @@ service".
   has a pair only if neither member would end the service alone.
 - In that analysis, a part fails wherever it's drawn, and takes down all that it powers, directly or
   through other supplies.
-- If a group in the main chain has a block in every branch that relies on one part, that part is
-  listed as a single failure.
+- If every branch of a group in the main chain has a block in series that relies on one part, that
+  part is listed as a single failure.
 - A failure's odds are exactly your estimate, or the product of the two for a pair. Failures with no
   estimate come first, and then likelier ones before less likely ones. At equal odds, single
   failures come before pairs, and then they go by name.
@@ -66,8 +66,8 @@ service".
 
 **The break**
 - Every listed failure has a break, at the first stage of the main chain that it stops. Half of a
-  pair has none. The blocks that stop are exactly those that failed or lost power. Drawing that, and
-  that it's the row you selected, are only tested.
+  pair has none. The blocks that stop are exactly those that failed or lost power. Drawing that,
+  scrolling to the block that cuts the path, and that it's the row you selected, are only tested.
 
 **Editing**
 
@@ -109,4 +109,5 @@ highlighted, is only tested.
 - That a saved design reads back the same, and is printed if it can't be saved.
 - Saving through crashes, power cuts and a failing disk, and never over another program's change.
 
-With 300 blocks an edit takes under a tenth of a second, and with 1,000 under a second.
+With 300 blocks an edit takes under a tenth of a second, and with 1,000 under a second. That's for a
+few levels of supplies. If each of 1,000 blocks powers the next, every key takes seconds.
