@@ -174,3 +174,52 @@ fn screen_text() -> Text {
   _ = screen.push(Stdout.out)
   screen.frame(0).text()
 }
+
+const only_rx_a = `{"chain":[{"block":"Rx A"}]}`
+const rx_a_and_amp = `{"chain":[{"block":"Rx A"},{"block":"Amp"}]}`
+
+// She opens relay.json, which holds Rx A. Another program has its turn, and then she types.
+fn edit_relay(keys: Str, meddle: fn() fails io.Error) -> u8 {
+  run_as_written()
+  io.save("relay.json", only_rx_a)
+  Env.arguments = ["relay.json"]
+  Stdin.after(2s, keys)
+  (exit_code, _) = tasks.all(
+    () => main(),
+    () => {
+      _ = tasks.sleep(1s)
+      meddle()
+    },
+  )
+
+  exit_code
+}
+
+fn add_amp() { io.save("relay.json", rx_a_and_amp) }
+
+test "closing the window after Not saved keeps her design in a second file" {
+  Signals.after(3s, :hup)
+  _ = edit_relay("pRx B\r", add_amp)
+  expect Signals.exit_signal == :hup and io.read_text("relay.json") == rx_a_and_amp
+
+  Stdout.out.clear()
+  Env.arguments = ["relay.json.unsaved-1", "--report"]
+  expect main() == 0
+  expect (Stdout.out.utf8() else "").lines()[3..] == ["1  pair  ?     no estimate  Rx A + Rx B"]
+}
+
+test "the second file takes the lowest free number, and the message names it" {
+  io.save("relay.json.unsaved-1", "one")
+  io.save("relay.json.unsaved-3", "three")
+  expect edit_relay("pRx B\rq", add_amp) == 1 and Stdout.out.contains(`"block": "Rx B"`)
+  expect Log.lines.any(line => line.contains("relay.json.unsaved-2"))
+  expect written(storage.open("relay.json.unsaved-2").1.chain) == "(Rx A | Rx B)"
+  expect io.read_text("relay.json") == rx_a_and_amp
+  expect io.read_text("relay.json.unsaved-1") == "one"
+  expect io.read_text("relay.json.unsaved-3") == "three"
+}
+
+test "only looking writes nothing, though another program has changed the file" {
+  expect edit_relay("l\tq", add_amp) == 0
+  expect io.list_names(".") == ["relay.json"] and io.read_text("relay.json") == rx_a_and_amp
+}
