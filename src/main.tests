@@ -4,6 +4,7 @@ import system { FakeDisk, FakeEnv, FakeLog, FakeStdin, FakeStdout }
 import tasks
 import unix { FakeTerminal }
 import extra/tui
+import ./diagram { Group }
 import ./notation { written }
 
 with Env = FakeEnv.new(),
@@ -222,4 +223,46 @@ test "the second file takes the lowest free number, and the message names it" {
 test "only looking writes nothing, though another program has changed the file" {
   expect edit_relay("l\tq", add_amp) == 0
   expect io.list_names(".") == ["relay.json"] and io.read_text("relay.json") == rx_a_and_amp
+}
+
+table Exit | keys: Str | signal: unix.SignalKind? {
+  quit     | "q"       | none
+  ctrl_c   | "\x03"    | none
+  hangup   | ""        | :hup
+  term     | ""        | :term
+}
+
+// What another program does to relay.json. `theirs` is what that leaves in it.
+table Meddling  | stops_saving: Bool | theirs: Str? {
+  nothing       | false              | only_rx_a
+  removed       | false              | none
+  replaced      | true               | rx_a_and_amp
+  damaged       | true               | "not a design"
+  made_a_folder | true               | none
+  denied        | true               | only_rx_a
+}
+
+fn Meddling.happen(self) {
+  if @theirs is some(text) { io.save("relay.json", text) } else { io.remove("relay.json") }
+  if self is :made_a_folder { io.make_folders("relay.json") }
+  if self is :denied { Fs.denied = ["relay.json"] }
+}
+
+test "however she leaves, her changes are in her file or one new one, and the rest are intact" {
+  (exit, meddling) = (each(Exit.all), each(Meddling.all))
+  (taken, free): (List<Int>, Int) = each(([], 1), ([1], 2), ([2], 1), ([1, 2, 4], 3))
+  for number in taken { io.save("relay.json.unsaved-{number}", "older") }
+  var expected = copy Fs.files
+  if meddling.theirs is some(text) { expected["relay.json"] = copy text.bytes }
+  name = if meddling.stops_saving { "relay.json.unsaved-{free}" } else { "relay.json" }
+  spares = Group { needed: 1, branches: [[:block("Rx A")], [:block("Rx B")]] }
+  expected[name] = Design { chain: [:group(spares)] }.to_json().into_bytes()
+
+  if exit.signal is some(signal) { Signals.after(3s, signal) }
+  exit_code = edit_relay("pRx B\r{exit.keys}", () => meddling.happen())
+  expect Fs.files == expected
+  expect Stdout.out.contains(`"block": "Rx B"`) == meddling.stops_saving
+  expect Log.lines.any(line => line.contains(name)) == meddling.stops_saving
+  expect Signals.exit_signal == exit.signal
+  expect exit_code == if meddling.stops_saving { 1 } else if exit is :quit { 0 } else { 130 }
 }

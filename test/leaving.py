@@ -1,0 +1,90 @@
+#!/usr/bin/env python3
+"""Leaves the built program after "Not saved", and looks for the design in a second file.
+
+Only this shows a terminal that has really closed, real signals, and package.stet's limits.
+"""
+import os
+import pty
+import select
+import signal
+import subprocess
+import termios
+import time
+from pathlib import Path
+
+PROGRAM = os.environ["PROGRAM"]
+THEIRS = '{"chain":[{"block":"Rx A"},{"block":"Amp"}]}'
+
+
+class Window:
+    def __init__(self, arguments):
+        self.pid, self.terminal = pty.fork()
+        if self.pid == 0:
+            termios.tcsetwinsize(0, (24, 80))
+            for number in (signal.SIGHUP, signal.SIGINT, signal.SIGTERM):
+                signal.signal(number, signal.SIG_DFL)
+            os.execv(PROGRAM, [PROGRAM, *arguments])
+
+    def wait_for(self, word):
+        shown = b""
+        while word not in shown:
+            assert select.select([self.terminal], [], [], 20)[0], shown
+            shown += os.read(self.terminal, 65536)
+
+    def exit_code(self):
+        return os.waitstatus_to_exitcode(os.waitpid(self.pid, 0)[1])
+
+
+def quit(window):
+    os.write(window.terminal, b"q")
+    window.wait_for(b".unsaved-2")
+    assert window.exit_code() == 1
+
+
+def close(window):
+    os.close(window.terminal)
+    assert window.exit_code() == -signal.SIGHUP
+
+
+def terminate(window):
+    os.kill(window.pid, signal.SIGTERM)
+    assert window.exit_code() == -signal.SIGTERM
+
+
+# A closed window may bring several hangups, since the shell passes on its own.
+def keep_hanging_up(window):
+    os.close(window.terminal)
+    deadline = time.monotonic() + 20
+    while os.waitpid(window.pid, os.WNOHANG)[0] == 0:
+        assert time.monotonic() < deadline
+        os.kill(window.pid, signal.SIGHUP)
+        time.sleep(0.0002)
+
+
+def check(leave, arguments):
+    file = Path(arguments[0] if arguments else "satellite.json")
+    file.write_text('{"chain":[{"block":"Rx A"}]}')
+    first, second = Path(f"{file}.unsaved-1"), Path(f"{file}.unsaved-2")
+    first.symlink_to("../nowhere")
+
+    window = Window(arguments)
+    window.wait_for(b"[Rx A]")
+    file.write_text(THEIRS)
+    os.write(window.terminal, b"pRx B\r")
+    window.wait_for(b"saved:")
+    leave(window)
+
+    assert file.read_text() == THEIRS and first.is_symlink() and not first.exists()
+    assert second.exists(), f"{leave.__name__} left no {second}"
+    report = subprocess.run([PROGRAM, second, "--report"], check=True, capture_output=True).stdout
+    assert report.splitlines()[3:] == [b"1  pair  ?     no estimate  Rx A + Rx B"], report
+    first.unlink()
+    second.unlink()
+
+
+os.mkdir("here")
+os.mkdir("elsewhere")
+os.chdir("here")
+for leave in (quit, close, terminate, keep_hanging_up):
+    for arguments in ([], ["relay.json"], [os.path.abspath("../elsewhere/relay.json")]):
+        check(leave, arguments)
