@@ -12,9 +12,6 @@
 - **Are names that only look alike one part?** Here they aren't. "Rx-A" is another part than "Rx A",
   and than "Rx-A" pasted with a non-breaking hyphen, so one part can pass for two. Only the prompt's
   "A separate part" warns of it. Merging them would get files that have both refused.
-- **Should a design that can't be saved go to a second file?** Here it's only printed at the end,
-  since the program writes no file but the one that was named. So the changes since "Not saved"
-  appeared are lost if the terminal's window is closed.
 
 ## Rules that must always hold
 1. Every single failure and every pair that ends the service is listed, and nothing else is.
@@ -24,6 +21,8 @@
 5. Moving blocks without changing their connections or groups never changes the results.
 6. The report puts likelier failures before less likely ones, by my odds.
 7. I don't lose my drawing, and a file that the program can't read is never overwritten.
+8. However I leave the program, my changes are in my file or in a new one beside it, if either can
+   be written, and no one else's file is overwritten.
 
 ## Other rules
 - Names that differ only in case, spacing or invisible characters are the same part. A file that
@@ -46,6 +45,9 @@
 - An empty drawing has no failures. `--report` on a missing file is an error.
 - If a save finds that another program has changed the file, or it can't be written, the screen says
   "Not saved". A file that has been removed is written again.
-- A session that changed anything saves once more as it ends. If that fails, the design is printed
-  to the terminal and the exit code is 1.
+- A session that changed anything saves once more as it ends. So does one whose changes were all
+  undone. If that fails, the design goes to a second file and is printed, and the exit code is 1,
+  unless a signal ended the session.
+- A signal that comes during that last save is ignored. A second file's number is passed over if
+  anything has its name, even a broken link, or if another window is slowly writing it.
 - An edit is refused if it would nest groups more than 127 deep, which a file can't hold.

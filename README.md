@@ -47,6 +47,19 @@ A supply has no block, so give it odds or a supply of its own in the list of par
 `c`. That list also shows what happens when any one part fails. To draw a cross-strap, repeat a part
 in each branch that uses it.
 
+## If it says "Not saved"
+Either the file can't be written, or another program has changed it. You can go on drawing. However
+you leave, by `q`, Ctrl-C, closing the window or a termination signal, it tries once more. If that
+fails, look beside your file: the design for relay.json is in **relay.json.unsaved-1**, or the
+lowest higher number that was free. Open it like any design. It's also printed, with that name.
+
+Changes since the last good save can still be lost:
+- if the second file can't be written either, as on a full disk or in a read-only folder. They're
+  then only printed, so leave by `q` and copy them from the terminal.
+- in a crash or a power cut, by `kill -9`, or if saving takes over five seconds after a signal.
+
+Once you've left, nothing stops another program from replacing your file.
+
 ## What's proved
 These hold for every drawing, whenever the work finishes. src/service.stet defines "ends the
 service".
@@ -94,9 +107,10 @@ highlighted, is only tested.
 
 **The file**
 - Only saving writes a file, and nothing is saved unless the file was missing or held a valid design
-  when it was opened.
+  when it was opened. A save goes to your file, or to a new one beside it that replaces nothing.
 - A save only succeeds if its write did. If you changed anything, the program saves once more as it
-  exits, whatever it saved before, or else prints. That what it prints is the design is only tested.
+  exits, whatever it saved before. Just if that fails, it tries to write the current design to a
+  second file, and prints. The second file's name and number, and what's printed, are only tested.
 
 ## What's checked at run time
 - A group needs between one and all of its branches, and has no empty one.
@@ -107,6 +121,7 @@ highlighted, is only tested.
 - Reading the names and odds that you type, and rounding odds for display.
 - The keys, moving the selection, and all that's on the screen.
 - That a saved design reads back the same, and is printed if it can't be saved.
+- That a closed window or a signal leaves time for the last save.
 - Saving through crashes, power cuts and a failing disk, and never over another program's change.
 
 With 300 blocks an edit takes under a tenth of a second, and with 1,000 under a second. That's for a

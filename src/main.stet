@@ -5,6 +5,7 @@
 import cli
 import io
 import screen_io { ScreenIo }
+import sockets
 import system
 import terminal
 import extra/term_ui as ui
@@ -29,8 +30,9 @@ const time_to_stop = 5s
 const save_interval = 250ms
 
 // Nothing else writes a file, and nothing is saved unless the file was missing or held a design.
-claim never uses files except [files.read, DesignFile.save]
+claim never uses files except [files.read, DesignFile.save, DesignFile.save_beside]
 claim before DesignFile.save(_, _) { storage.open returned _ }
+claim before DesignFile.save_beside(_, _) { storage.open returned _ }
 
 // `saved_revision` is the revision of the design that was last written to the file.
 type State { app: App, file: DesignFile, saved_revision: Int = 0 }
@@ -95,14 +97,26 @@ fn save_or_print(edit state: State) -> Bool {
   // An earlier save isn't enough, since the file may have been removed or replaced after it.
   claim if result and old state.app.revision != 0 { DesignFile.save returned _ }
 
+  // Printing isn't enough either, since the window may have closed.
+  claim result == not DesignFile.save_beside called
+  claim before DesignFile.save_beside(_, text) {
+    DesignFile.save failed _
+      and (old state).app.study.design.to_json() returns json
+      and text == json
+  }
+
   // Just looking at a design leaves its file alone.
   if state.app.revision == 0 { return true }
   state.save() catch problem {
-    Console.print(state.app.study.design.to_json() catch _ {
-      panic("each edit was checked to fit a file")
-    })
+    text = state.app.study.design.to_json() catch _ { panic("each edit was checked to fit a file") }
 
-    _ = complain("the design isn't saved, so it's printed above: {problem.message}")
+    // This comes before printing, which may never end on a terminal that has stalled.
+    outcome = "It's also in {state.file.save_beside(text).display()}" catch second {
+      "A second file couldn't be written: {second.message}"
+    }
+
+    Console.print(text)
+    _ = complain("the design isn't saved, so it's printed above: {problem.message}. {outcome}")
     return false
   }
 
@@ -126,5 +140,8 @@ fn main() -> u8 {
     return complain(e.message)
   }
 
-  if options.report { print_report(file, saved) } else { edit_design(file, saved) }
+  if options.report { return print_report(file, saved) }
+
+  // These still end the screen, which catches them itself, but they can't cut the last save short.
+  sockets.ignore_signals([:int, :term, :hup], () => edit_design(file, saved))
 }

@@ -266,3 +266,10 @@ test "however she leaves, her changes are in her file or one new one, and the re
   expect Signals.exit_signal == exit.signal
   expect exit_code == if meddling.stops_saving { 1 } else if exit is :quit { 0 } else { 130 }
 }
+
+test "if the second file can't be written either, the message says so" {
+  exit_code = edit_relay("pRx B\rq", () => { Fs.free_bytes = 0 })
+  expect exit_code == 1 and Stdout.out.contains(`"block": "Rx B"`)
+  expect Log.lines.any(line => line.contains("A second file couldn't be written"))
+  expect io.list_names(".") == ["relay.json"] and io.read_text("relay.json") == only_rx_a
+}

@@ -42,6 +42,8 @@ pub fn DesignFile.exists(self) -> Bool { @contents.value is not none }
 // Fails if someone else has changed the file, since saving would erase their work.
 pub fn DesignFile.save(edit self, current: Design) {
   claim if succeeds { io.update returned _ }
+  claim never uses files except [io.update]
+  claim before io.update(path, _, _, _) { identical(path, old @path) }
 
   text = current.to_json() catch _ { fail Problem { message: "its groups are nested too deeply" } }
   io.update(copy @path, wait: 2s, found => {
@@ -63,3 +65,31 @@ fn DesignFile.is_ours(self, bytes: [u8]) -> Bool {
   (@contents.value is some(known) and known == bytes)
     or (@attempted.value is some(tried) and tried == bytes)
 }
+
+// Saves `text` in a new file beside this one, under the lowest free number, and returns its path.
+pub fn DesignFile.save_beside(self, text: Str) -> Path {
+  // io.save_new never replaces anything.
+  claim never uses files except [io.save_new]
+  claim before io.save_new(path, _, _) {
+    any number: Int { identical(path, @unsaved_path(number)) }
+  }
+
+  claim if succeeds {
+    any io.save_new(path, bytes, _) returned _ { identical(path, result) and bytes == text.bytes }
+  }
+
+  var number = 0
+  loop {
+    number += 1
+    path = @unsaved_path(number)
+    io.save_new(path, text, wait: 500ms) catch e {
+      // A name that's busy is being taken by another window.
+      if e.reason is :exists | :busy { continue }
+      fail Problem { message: "{e}" }
+    }
+
+    return path
+  }
+}
+
+fn DesignFile.unsaved_path(self, number: Int) -> Path { "{@path}.unsaved-{number}" }

@@ -101,3 +101,24 @@ test "a save that succeeded survives a power cut" {
   Disk.restart(Sim.below(9))
   if has_saved { expect open("sat.json").1 == design_of("A") }
 }
+
+test "windows that close at once each get a second file of their own" {
+  (file, _) = open("sat.json")
+  texts: List<Text> = ["A", "B", "C"]
+  paths = tasks.map(texts, text => file.save_beside(text))
+  for at, path in paths { expect io.read_text(path) == texts[at] }
+  expect io.list_names(".") == ["sat.json.unsaved-1", "sat.json.unsaved-2", "sat.json.unsaved-3"]
+}
+
+test "a second file that was written survives a power cut, and a failing disk harms no other" {
+  io.save("sat.json.unsaved-1", "older")
+  (file, _) = open("sat.json")
+  var kept: Path? = none
+  simulate(() => {
+    kept = file.save_beside("hers") catch _ { none }
+  })
+
+  Disk.restart(Sim.below(9))
+  if kept is some(path) { expect io.read_text(path) == "hers" }
+  expect io.read_text("sat.json.unsaved-1") == "older"
+}

@@ -14,6 +14,7 @@ from pathlib import Path
 
 PROGRAM = os.environ["PROGRAM"]
 THEIRS = '{"chain":[{"block":"Rx A"},{"block":"Amp"}]}'
+LEAVE_SCREEN = b"\x1b[?1049l"
 
 
 class Window:
@@ -51,6 +52,26 @@ def terminate(window):
     assert window.exit_code() == -signal.SIGTERM
 
 
+# These signals come once the screen has gone, so they race with the last save.
+def quit_and_signal(window, key, number):
+    os.write(window.terminal, key)
+    window.wait_for(LEAVE_SCREEN)
+    os.kill(window.pid, number)
+    assert window.exit_code() in (1, -number)  # It may also come after the save.
+
+
+def quit_and_close(window):
+    quit_and_signal(window, b"q", signal.SIGHUP)
+
+
+def quit_and_terminate(window):
+    quit_and_signal(window, b"q", signal.SIGTERM)
+
+
+def interrupt_twice(window):
+    quit_and_signal(window, b"\x03", signal.SIGINT)
+
+
 # A closed window may bring several hangups, since the shell passes on its own.
 def keep_hanging_up(window):
     os.close(window.terminal)
@@ -85,6 +106,7 @@ def check(leave, arguments):
 os.mkdir("here")
 os.mkdir("elsewhere")
 os.chdir("here")
-for leave in (quit, close, terminate, keep_hanging_up):
+races = (quit_and_close, quit_and_terminate, interrupt_twice, keep_hanging_up)
+for leave in (quit, close, terminate, *races):
     for arguments in ([], ["relay.json"], [os.path.abspath("../elsewhere/relay.json")]):
         check(leave, arguments)
