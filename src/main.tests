@@ -273,3 +273,13 @@ test "if the second file can't be written either, the message says so" {
   expect Log.lines.any(line => line.contains("A second file couldn't be written"))
   expect io.list_names(".") == ["relay.json"] and io.read_text("relay.json") == only_rx_a
 }
+
+test "a file that spells a name with two kinds of dash is refused, with the odd one's code" {
+  run_as_written()
+  twice = `{"chain":[{"block":"Rx-A"},{"block":"Rx\u2013A"}]}`
+  io.save("relay.json", twice)
+  Env.arguments = each(["relay.json"], ["relay.json", "--report"])
+  Stdin.after(1s, "q")
+  expect main() == 1 and Log.lines.any(line => line.contains("U+2013"))
+  expect io.list_names(".") == ["relay.json"] and io.read_text("relay.json") == twice
+}

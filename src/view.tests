@@ -443,3 +443,12 @@ test "any keys, on a screen of any size, leave a design that saves and a report 
   expect Design.from_json(current.to_json()) == current
   expect tester.state.study.findings == report.findings(current.chain, current.parts)
 }
+
+test "a name that's pasted with a non-breaking hyphen isn't its own spare" {
+  var tester = after_typing("sRx-A\rpRx\u{2011}A")
+  expect tester.screen().contains("The same part as Rx-A.")
+  expect not tester.screen().contains("separate part")
+  tester.press("\r")
+  expect tester.failures() == "Rx-A"
+  expect after_typing("sRx-A\rpRx A\r").failures() == "Rx A+Rx-A"
+}
