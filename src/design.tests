@@ -126,3 +126,43 @@ test "a circle is drawn once, and never around its own supply" {
   design.uncircle(["A", "P"])
   expect lifelines(design.parts, "A") == ["A"]
 }
+
+const dashes = "-\u{2010}\u{2011}\u{2012}\u{2013}\u{2014}\u{2015}\u{2212}"
+
+test "in all of Unicode, just these dashes count as the hyphen" {
+  for code in u32(0)..=0x10ffff {
+    char = Char.of(code) else continue
+    expect is_same_name("{char}", "-") == dashes.contains("{char}")
+  }
+}
+
+test "a name with any dash means the part as it was first spelled, and no other" {
+  (first, second) = (each(dashes.char_list()), each(dashes.char_list()))
+  (name, typed) = ("Bus {first}12V{first}A", "Bus {second}12V{first}A")
+  var design = Design { chain: [:block("B"), :block(name)] }
+  expect Design {}.resolve(name) == name and design.resolve(typed) == name
+  expect design.resolve("Bus 12V{first}A") == "Bus 12V{first}A"
+  expect design.rename("B", typed) fails NameTaken { .. }
+}
+
+test "a file with two dashes for one name is refused, with the code of each odd one" {
+  (first, second) = (each(dashes.char_list()), each(dashes.char_list()))
+  known = circled([("Amp", "Rx{second}A")])
+  file = Design { chain: [:block("Rx{first}A")], parts: known }.to_json()
+  _ = Design.from_json(file) catch e {
+    expect first != second
+    for dash in dashes.chars {
+      expect "{e}".contains("U+{Int(dash).hex(4)}") == (dash != '-' and [first, second].has(dash))
+    }
+
+    return
+  }
+
+  expect first == second
+}
+
+test "the parts are in the same order whatever their dashes" {
+  odd = "Rx{each(dashes.char_list())}B"
+  design = Design { chain: [:block("Rx-C"), :block(odd), :block("Rx-A")] }
+  expect design.parts_in_use() == ["Rx-A", odd, "Rx-C"]
+}

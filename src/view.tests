@@ -452,3 +452,13 @@ test "a name that's pasted with a non-breaking hyphen isn't its own spare" {
   expect tester.failures() == "Rx-A"
   expect after_typing("sRx-A\rpRx A\r").failures() == "Rx A+Rx-A"
 }
+
+test "every question that takes a name knows the part by another dash" {
+  keys = each("s", "S", "p", "b", "n", "c", "gA\r", "gNew-1\rnew\u{2212}1\rs")
+  var tester = after_typing("sRx-1\rsA\rpB\r{keys}Rx\u{2013}")
+  expect tester.screen().contains("A separate part from Rx-1.")
+  expect tester.press("1").text().contains("The same part as Rx-1.")
+  tester.press("\r")
+  expect tester.state.question is none
+  expect tester.state.study.parts_in_use.all(name => name.is_ascii())
+}
