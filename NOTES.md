@@ -9,9 +9,9 @@
   ranks above a 50% single failure, though it can't be likelier. It could rank at 0.001% instead.
 - **Are "Rx A" and "RxA" one part?** Here they are, since a slip that made them two could hide a
   risk. The price is that "Bus 1 2" and "Bus 12" can't be two parts.
-- **Are names that only look alike one part?** Here they aren't. "Rx-A" is another part than "Rx A",
-  and than "Rx-A" pasted with a non-breaking hyphen, so one part can pass for two. Only the prompt's
-  "A separate part" warns of it. Merging them would get files that have both refused.
+- **Should the report sort an odd dash as a hyphen?** Here dashes decide which part a name means, and
+  its place in the list of parts. The report's ties still go by the exact spelling, as they do for
+  case, so at equal odds "Rx-B" comes before an "Rx-A" that was first typed with U+2011.
 
 ## Rules that must always hold
 1. Every single failure and every pair that ends the service is listed, and nothing else is.
@@ -23,10 +23,13 @@
 7. I don't lose my drawing, and a file that the program can't read is never overwritten.
 8. However I leave the program, my changes are in my file or in a new one beside it, if either can
    be written, and no one else's file is overwritten.
+9. The kind of dash in a name never makes one part into two.
 
 ## Other rules
-- Names that differ only in case, spacing or invisible characters are the same part. A file that
-  spells one in two ways is refused. Marks for the direction of text are dropped from a typed name.
+- Names that differ only in case, spacing, invisible characters or the kind of dash are the same
+  part, which keeps its first spelling until it's renamed. A file that spells one in two ways is
+  refused, with the code of each odd dash. Marks for the direction of text are dropped from a typed
+  name.
 - A circle belongs to the part and not to one block, so it appears wherever that part is drawn.
 - Failures are taken to be independent, and odds are for the part's own failure, without its supply's.
 - Odds are kept to twelve decimal places. Odds that would round to zero are refused, and a failure

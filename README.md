@@ -17,6 +17,11 @@ pair of failures that would end its service, ranked by your own odds. Select one
 Blocks that have the same name are one part, as Clock is here. A circle names a power supply, which
 is a part too: it has odds, and can have a supply of its own.
 
+Case and spacing don't matter in a name, and the dashes U+2010 to U+2015 and the minus sign U+2212
+count as the plain hyphen. The hyphen itself matters, so "Bus -12V" and "Bus 12V" are two parts.
+**Other look-alikes are separate parts,** such as a Latin and a Cyrillic A, or a full-width hyphen.
+So when you paste a name that's already drawn, check that the prompt says "The same part".
+
 ## Running it
 
     stet build
@@ -103,7 +108,7 @@ highlighted, is only tested.
 **Names**
 - A typed name means the part that already has it, in any spelling, and a rename never makes a
   second spelling. A file is refused if it spells a name in two ways. Which spellings count as one
-  name (case, spacing and invisible characters) is only tested.
+  name (case, spacing, invisible characters and dashes) is only tested.
 
 **The file**
 - Only saving writes a file, and nothing is saved unless the file was missing or held a valid design

@@ -22,9 +22,16 @@ BadName is Shown {
   fn text(self) -> Text {
     match self {
       :malformed(name) => "the name '{name}' is blank, or has stray spaces or control characters"
-      :spelled_twice(first, second) => "'{first}' and '{second}' are two spellings of one name"
+      :spelled_twice(first, second) =>
+        "{quoted(first)} and {quoted(second)} are two spellings of one name"
     }
   }
+}
+
+// Dashes look alike, so this gives the code of each one that isn't the plain hyphen.
+fn quoted(name: Str) -> Text {
+  codes = name.char_list().filter(is_odd_dash).map(dash => "U+{Int(dash).hex(4)}")
+  if codes.is_empty() { "'{name}'" } else { "'{name}' (with {codes.join(", ")})" }
 }
 
 pub fn Design.to_json(self) -> Text { json.pretty(json.encode_deep(self)) + "\n" }
@@ -108,7 +115,7 @@ pub fn Design.parts_in_use(self) -> List<Name> {
 
   Set.of(diagram.block_names(@chain).flat_map(name => lifelines(@parts, name)))
     .into_list()
-    .sorted_by(name => unicode.name_key(name))
+    .sorted_by(name => unicode.name_key(with_plain_hyphens(name)))
 }
 
 fn Design.known_names(self) -> Set<Name> {
@@ -263,14 +270,26 @@ pub fn Design.resolve(self, typed: Str) -> Name? {
 
 pub fn is_same_name(a: Name, b: Name) -> Bool { key_of(a) == key_of(b) }
 
-// What every spelling of a name has in common: its visible characters, without their case.
+// What every spelling of a name has in common: its visible characters, without their case or
+// their kind of dash.
 pub fn key_of(name: Str) -> Text {
   var visible = ""
   for char in name.chars {
     if not char.is_space() and not unicode.is_default_ignorable(char) { visible.push_char(char) }
   }
 
-  unicode.name_key(visible)
+  unicode.name_key(with_plain_hyphens(visible))
+}
+
+fn is_odd_dash(char: Char) -> Bool { char is '\u{2010}'..='\u{2015}' | '\u{2212}' }
+
+fn with_plain_hyphens(name: Str) -> Text {
+  var plain = ""
+  for char in name.chars {
+    plain.push_char(if is_odd_dash(char) { '-' } else { char })
+  }
+
+  plain
 }
 
 // Leaves one space between words and none around them, and drops the invisible marks that would
