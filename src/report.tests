@@ -1,3 +1,4 @@
+import ./design
 import ./notation { drawn }
 import ./odds { Odds }
 import ./parts { Part }
@@ -36,5 +37,40 @@ test "the printed report" {
     "1  single  ?     no estimate  D",
     "2  pair    2%    1 in 50      B + C",
     "3  single  0.1%  1 in 1,000   A",
+  ]
+}
+
+// The printed rows, with single spaces.
+fn rows(ranked: [Finding]) -> List<Text> {
+  as_text(ranked).lines()[3..].map(line => line.words().list().join(" "))
+}
+
+test "a pair with one estimate doesn't outrank a failure that must be likelier" {
+  expect rows(rated("Amp (RxA | RxB)", [("Amp", 0.5), ("RxA", 0.00001)]))
+    == ["1 single 50% 1 in 2 Amp", "2 pair ≤0.001% no estimate RxA + RxB"]
+}
+
+test "the example, without the odds of its buses" {
+  var relay = design.example()
+  relay.estimate(["Bus A", "Bus B"], none)
+  ranked = findings(relay.chain, relay.parts)
+  expect summary(ranked) == "4 single failures, 10 pairs"
+  expect rows(ranked)[..6] == [
+    "1 pair ? no estimate Bus A + Bus B",
+    "2 pair ≤6% no estimate Bus B + Gyro 1",
+    "3 pair ≤6% no estimate Bus B + Gyro 2",
+    "4 pair ≤4% no estimate Bus A + Rx B",
+    "5 pair ≤4% no estimate Bus B + Rx A",
+    "6 single 1.5% 1 in 66.7 Gyro PSU",
+  ]
+}
+
+test "a pair with one estimate comes after the rated failures that have those odds" {
+  estimates: List<(Name, Odds)> = [("Amp", 0.01), ("A", 0.01), ("Y", 0.1), ("Z", 0.1)]
+  expect rows(rated("Amp Clock (A | B) (Y | Z)", estimates)) == [
+    "1 single ? no estimate Clock",
+    "2 single 1% 1 in 100 Amp",
+    "3 pair 1% 1 in 100 Y + Z",
+    "4 pair ≤1% no estimate A + B",
   ]
 }

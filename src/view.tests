@@ -462,3 +462,9 @@ test "every question that takes a name knows the part by another dash" {
   expect tester.state.question is none
   expect tester.state.study.parts_in_use.all(name => name.is_ascii())
 }
+
+test "the screen ranks a pair with one estimate at that estimate" {
+  screen = after_typing("sAmp\ro50%\rsRx A\ro0.001%\rpRx B\r").screen().words().list().join(" ")
+  expect screen.contains("1 single 50% 1 in 2 Amp")
+  expect screen.contains("2 pair ≤0.001% no estimate Rx A + Rx B")
+}
