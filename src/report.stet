@@ -27,6 +27,13 @@ pub fn findings(chain: [Stage], parts: Parts) -> List<Finding> {
     }
   }
 
+  // The harm to rule out: a failure is listed above one that's certain to be likelier.
+  claim every later in 0..result.size {
+    every earlier in 0..later {
+      not is_surely_likelier(result[later].failure, result[earlier].failure, parts)
+    }
+  }
+
   // No failure is listed twice, and ties have just one order.
   claim result.all_distinct(finding => finding.failure)
   claim every later in 0..result.size {
@@ -51,18 +58,29 @@ spec fn tie_key(failure: Failure) -> (Int, Name, Name) {
   }
 }
 
+const certain = 1_000_000_000_000
+
 // Her estimate in trillionths.
 spec fn estimated(parts: Parts, name: Name) -> Int? {
   if parts.get(name) is some(part) and part.odds is some(estimate) { estimate.units } else { none }
 }
 
-spec fn is_rated_right(finding: Finding, parts: Parts) -> Bool {
-  factors: (Int?, Int?) = match finding.failure {
-    :single(name) => (estimated(parts, name), 1_000_000_000_000)
+// The estimates whose product is this failure's chance.
+spec fn factors(failure: Failure, parts: Parts) -> (Int?, Int?) {
+  match failure {
+    :single(name) => (estimated(parts, name), certain)
     :pair(first, second) => (estimated(parts, first), estimated(parts, second))
   }
+}
 
-  if factors is (some(a), some(b)) {
+// Whether `rated` is likelier than `other`, even if the parts that have no estimate always fail.
+spec fn is_surely_likelier(rated: Failure, other: Failure, parts: Parts) -> Bool {
+  (c, d) = factors(other, parts)
+  factors(rated, parts) is (some(a), some(b)) and a * b > (c else certain) * (d else certain)
+}
+
+spec fn is_rated_right(finding: Finding, parts: Parts) -> Bool {
+  if factors(finding.failure, parts) is (some(a), some(b)) {
     finding.chance is some(chance) and chance == a * b
   } else {
     finding.chance is none
