@@ -4,9 +4,6 @@
 - **Does a part that is circled by two supplies need both, or either?** The spec doesn't say. Here
   it needs both, which can overstate a risk but can't hide one. To say that either will do, draw
   the two supplies as parallel blocks in front of the part.
-- **Where does a failure with no estimate rank?** Here it comes first, marked `?`, since it may be
-  the likeliest. The program never makes up odds. So a pair of an unrated part and a 0.001% part
-  ranks above a 50% single failure, though it can't be likelier. It could rank at 0.001% instead.
 - **Are "Rx A" and "RxA" one part?** Here they are, since a slip that made them two could hide a
   risk. The price is that "Bus 1 2" and "Bus 12" can't be two parts.
 - **Should the report sort an odd dash as a hyphen?** Here dashes decide which part a name means, and
@@ -24,6 +21,7 @@
 8. However I leave the program, my changes are in my file or in a new one beside it, if either can
    be written, and no one else's file is overwritten.
 9. The kind of dash in a name never makes one part into two.
+10. A pair with one estimate never ranks above a rated failure that's certain to be likelier.
 
 ## Other rules
 - Names that differ only in case, spacing, invisible characters or the kind of dash are the same
@@ -34,7 +32,10 @@
 - Failures are taken to be independent, and odds are for the part's own failure, without its supply's.
 - Odds are kept to twelve decimal places. Odds that would round to zero are refused, and a failure
   whose odds are zero is still listed.
-- At equal odds, single failures come before pairs, and then they go by name, with capitals first.
+- The program never makes up odds. A failure with no estimate at all comes first, marked `?`. A pair
+  with just one ranks at that estimate, and reads as `≤4%` and "no estimate".
+- At equal odds, single failures come first, then fully rated pairs, then pairs with one estimate.
+  Within each kind they go by name, with capitals first.
 - The program lays the drawing out. Moving a block means changing its place in its chain, or its
   branch's place in its group.
 - A selected failure is scrolled to the first stopped block that no spare makes up for. Left and

@@ -52,6 +52,9 @@ A supply has no block, so give it odds or a supply of its own in the list of par
 `c`. That list also shows what happens when any one part fails. To draw a cross-strap, repeat a part
 in each branch that uses it.
 
+In the report, `?` marks a failure with no estimate. A pair with just one reads as `≤4%`, since it
+can't be likelier than that member.
+
 ## If it says "Not saved"
 Either the file can't be written, or another program has changed it. You can go on drawing. However
 you leave, by `q`, Ctrl-C, closing the window or a termination signal, it tries once more. If that
@@ -76,9 +79,11 @@ service".
   through other supplies.
 - If every branch of a group in the main chain has a block in series that relies on one part, that
   part is listed as a single failure.
-- A failure's odds are exactly your estimate, or the product of the two for a pair. Failures with no
-  estimate come first, and then likelier ones before less likely ones. At equal odds, single
-  failures come before pairs, and then they go by name.
+- A failure's odds are exactly your estimate, or the product of the two for a pair. A pair with just
+  one estimate ranks at that estimate. Failures with no estimate at all come first, and then
+  likelier ones before less likely ones. At equal odds the order is single failures, fully rated
+  pairs, and pairs with one estimate, and each kind goes by name.
+- No failure is listed above a fully rated one that's certain to be likelier.
 - After every edit, undo and redo, the report and the list of parts are those of the current design.
   Putting them on the screen or printing them is only tested.
 

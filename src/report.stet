@@ -8,10 +8,20 @@ import ./odds { Chance }
 import ./parts { Parts, odds_of }
 import ./service { fail_alike }
 
-// `chance` is none if a member has no estimate.
-pub data Finding { failure: Failure, chance: Chance? }
+// A pair with just one estimate can't be likelier than that, so it's rated `at_most`.
+pub type Rating = unknown | at_most(Chance) | exactly(Chance)
 
-// Failures that can't be rated come first, since they may be the worst, and then the likeliest.
+// The odds that a failure ranks at.
+fn Rating.chance(self) -> Chance? {
+  match self {
+    :unknown => none
+    :at_most(chance) | :exactly(chance) => chance
+  }
+}
+
+pub data Finding { failure: Failure, rating: Rating }
+
+// Failures with no estimate at all come first, since they may be the worst, and then the likeliest.
 // Ties go by the names and never by the drawing, so moving a block can't change the order.
 pub fn findings(chain: [Stage], parts: Parts) -> List<Finding> {
   claim every failure: Failure {
@@ -21,8 +31,11 @@ pub fn findings(chain: [Stage], parts: Parts) -> List<Finding> {
   claim every finding in result { is_rated_right(finding, parts) }
   claim every later in 0..result.size {
     every earlier in 0..later {
-      if result[earlier].chance is some(higher) {
-        result[later].chance is some(lower) and lower <= higher
+      match (result[earlier].rating, result[later].rating) {
+        (:unknown, _) => true
+        (_, :unknown) => false
+        (:at_most(higher), :exactly(lower)) => lower < higher
+        (:at_most(higher) | :exactly(higher), :at_most(lower) | :exactly(lower)) => lower <= higher
       }
     }
   }
@@ -38,19 +51,19 @@ pub fn findings(chain: [Stage], parts: Parts) -> List<Finding> {
   claim result.all_distinct(finding => finding.failure)
   claim every later in 0..result.size {
     every earlier in 0..later {
-      if result[earlier].chance == result[later].chance {
+      if result[earlier].rating == result[later].rating {
         tie_key(result[earlier].failure) < tie_key(result[later].failure)
       }
     }
   }
 
   var ranked = analysis.fatal_failures(chain, parts)
-    .map(failure => Finding { failure, chance: chance_of(failure, parts) })
+    .map(failure => Finding { failure, rating: rating_of(failure, parts) })
   ranked.sort_with(comes_before)
   ranked
 }
 
-// At equal odds, single failures come before pairs, and then they go by name.
+// At equal ratings, single failures come before pairs, and then they go by name.
 spec fn tie_key(failure: Failure) -> (Int, Name, Name) {
   match failure {
     :single(name) => (1, name, name)
@@ -80,27 +93,32 @@ spec fn is_surely_likelier(rated: Failure, other: Failure, parts: Parts) -> Bool
 }
 
 spec fn is_rated_right(finding: Finding, parts: Parts) -> Bool {
-  if factors(finding.failure, parts) is (some(a), some(b)) {
-    finding.chance is some(chance) and chance == a * b
-  } else {
-    finding.chance is none
+  match factors(finding.failure, parts) {
+    (some(a), some(b)) => finding.rating is :exactly(chance) and chance == a * b
+    (some(a), none) | (none, some(a)) if finding.failure is :pair(_, _) =>
+      finding.rating is :at_most(chance) and chance == a * certain
+    else => finding.rating is :unknown
   }
 }
 
-fn chance_of(failure: Failure, parts: Parts) -> Chance? {
-  claim is_rated_right(Finding { failure, chance: result }, parts)
+fn rating_of(failure: Failure, parts: Parts) -> Rating {
+  claim is_rated_right(Finding { failure, rating: result }, parts)
 
   match failure {
-    :single(name) => odds.alone(try odds_of(parts, name))
-    :pair(first, second) => odds.together(try odds_of(parts, first), try odds_of(parts, second))
+    :single(name) => :exactly(odds.alone(odds_of(parts, name) else return :unknown))
+    :pair(first, second) => match (odds_of(parts, first), odds_of(parts, second)) {
+      (some(a), some(b)) => :exactly(odds.together(a, b))
+      (some(known), none) | (none, some(known)) => :at_most(odds.alone(known))
+      (none, none) => :unknown
+    }
   }
 }
 
 fn comes_before(a: Finding, b: Finding) -> Bool {
-  if a.chance != b.chance {
-    return match (a.chance, b.chance) {
-      (some(ours), some(theirs)) => ours > theirs
-      else => a.chance is none
+  if a.rating != b.rating {
+    return match (a.rating.chance(), b.rating.chance()) {
+      (some(ours), some(theirs)) => ours > theirs or (ours == theirs and a.rating is :exactly(_))
+      else => a.rating is :unknown
     }
   }
 
@@ -119,8 +137,12 @@ pub fn Finding.cells(self, rank: Int) -> List<Text> {
   [
     "{rank}",
     if @failure is :single(_) { "single" } else { "pair" },
-    @chance.map(odds.percent_text) else "?",
-    @chance.map(odds.one_in_text) else "no estimate",
+    match @rating {
+      :unknown => "?"
+      :at_most(chance) => "≤{odds.percent_text(chance)}"
+      :exactly(chance) => odds.percent_text(chance)
+    },
+    if @rating is :exactly(chance) { odds.one_in_text(chance) } else { "no estimate" },
     @failure.names().join(" + "),
   ]
 }

@@ -16,7 +16,8 @@ test "a likely pair outranks an unlikely single failure" {
 }
 
 test "a failure with no estimate comes first, and an impossible one is still listed" {
-  expect order("A (B | C) D E", [("A", 0), ("B", 0.1), ("D", 1)]) == "E B+C D A"
+  expect order("A (B | C) D E", [("A", 0), ("D", 1)]) == "E B+C D A"
+  expect order("A (B | C) D E", [("A", 0), ("B", 0.1), ("D", 1)]) == "E D B+C A"
 }
 
 test "ties go to single failures, and then by name" {
@@ -72,5 +73,16 @@ test "a pair with one estimate comes after the rated failures that have those od
     "2 single 1% 1 in 100 Amp",
     "3 pair 1% 1 in 100 Y + Z",
     "4 pair ≤1% no estimate A + B",
+  ]
+}
+
+test "one estimate is rounded like any odds, whichever member has it, and even if it's 0 or 1" {
+  estimates: List<(Name, Odds)> = [("A", 0), ("D", 0.123456), ("E", 1), ("Y", 0), ("Z", 1)]
+  expect rows(rated("(A | B) (C | D) (E | F) Y Z", estimates)) == [
+    "1 single 100% 1 in 1 Z",
+    "2 pair ≤100% no estimate E + F",
+    "3 pair ≤12.3% no estimate C + D",
+    "4 single 0% never Y",
+    "5 pair ≤0% no estimate A + B",
   ]
 }

@@ -93,7 +93,10 @@ fn status_line(state: App) {
 }
 
 fn report_note(state: App) -> Text {
-  if state.study.findings.first() is some(top) and top.chance is none {
+  findings = state.study.findings
+  if findings.get(state.finding_row) is some(chosen) and chosen.rating is :at_most(_) {
+    "This pair ranks at its one estimate, since it can't be likelier than that."
+  } else if findings.first() is some(top) and top.rating is :unknown {
     "Failures that have no estimate come first, since they may be the worst."
   } else {
     "A pair's odds are its members' odds multiplied together."

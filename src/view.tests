@@ -256,7 +256,7 @@ test "a part keeps its odds and its supply when it's erased and drawn again" {
   var tester = after_typing("sA\rsB\rcBus\ro2%\rxpb")
   expect tester.screen().contains("B was here before")
   tester.press("\r")
-  expect tester.failures() == "A+B A+Bus" and tester.screen().contains("╰2%╌╯")
+  expect tester.failures() == "A+Bus A+B" and tester.screen().contains("╰2%╌╯")
 }
 
 test "spares that are erased and drawn again still share their supply, despite a rename" {
@@ -467,4 +467,10 @@ test "the screen ranks a pair with one estimate at that estimate" {
   screen = after_typing("sAmp\ro50%\rsRx A\ro0.001%\rpRx B\r").screen().words().list().join(" ")
   expect screen.contains("1 single 50% 1 in 2 Amp")
   expect screen.contains("2 pair ≤0.001% no estimate Rx A + Rx B")
+}
+
+test "the note under the report explains the rank of a pair with one estimate" {
+  var tester = after_typing("sClock\rsA\ro1%\rpB\r\t")
+  expect tester.screen().contains("Failures that have no estimate come first")
+  expect tester.press(down).text().contains("This pair ranks at its one estimate")
 }
