@@ -1,11 +1,6 @@
 # Notes
 
 ## Open questions
-- **Does a part that is circled by two supplies need both, or either?** The spec doesn't say. Here
-  it needs both, which can overstate a risk but can't hide one. To say that either will do, draw
-  the two supplies as parallel blocks in front of the part.
-- **Are "Rx A" and "RxA" one part?** Here they are, since a slip that made them two could hide a
-  risk. The price is that "Bus 1 2" and "Bus 12" can't be two parts.
 - **Should the report sort an odd dash as a hyphen?** Here dashes decide which part a name means, and
   its place in the list of parts. The report's ties still go by the exact spelling, as they do for
   case, so at equal odds "Rx-B" comes before an "Rx-A" that was first typed with U+2011.
@@ -28,6 +23,9 @@
   part, which keeps its first spelling until it's renamed. A file that spells one in two ways is
   refused, with the code of each odd dash. Marks for the direction of text are dropped from a typed
   name.
+- So "Rx A" and "RxA" are one part, and so are "Bus 1 2" and "Bus 12".
+- A part that's circled by two supplies needs both. To say that either will do, draw the two
+  supplies as parallel blocks in front of the part.
 - A circle belongs to the part and not to one block, so it appears wherever that part is drawn.
 - Failures are taken to be independent, and odds are for the part's own failure, without its supply's.
 - Odds are kept to twelve decimal places. Odds that would round to zero are refused, and a failure

@@ -474,3 +474,9 @@ test "the note under the report explains the rank of a pair with one estimate" {
   expect tester.screen().contains("Failures that have no estimate come first")
   expect tester.press(down).text().contains("This pair ranks at its one estimate")
 }
+
+test "a part that's circled by two supplies needs both" {
+  expect after_typing("sA\rcP\rcQ\r").failures() == "A P Q"
+}
+
+expect after_typing("sBus 1 2\rpBus 12\r").failures() == "Bus 1 2"
