@@ -1,9 +1,8 @@
 # Notes
 
 ## Open questions
-- **Should the report sort an odd dash as a hyphen?** Here dashes decide which part a name means, and
-  its place in the list of parts. The report's ties still go by the exact spelling, as they do for
-  case, so at equal odds "Rx-B" comes before an "Rx-A" that was first typed with U+2011.
+- **What follows a total whose range has ends that read the same?** Here it's the count of missing
+  estimates, as in `3.54% (1 part has no estimate)`, and not "1 in 28.2". The shares stay `?`.
 
 ## Rules that must always hold
 1. Every single failure and every pair that ends the service is listed, and nothing else is.
@@ -17,6 +16,11 @@
    be written, and no one else's file is overwritten.
 9. The kind of dash in a name never makes one part into two.
 10. A pair with one estimate never ranks above a rated failure that's certain to be likelier.
+11. The total is the true chance of losing the service by my odds, before rounding, however many
+    failures it takes. A range holds the true chance, whatever the missing estimates are.
+12. Moving blocks never changes the total or a part's figures, or whether they're given. Nor does
+    the machine's speed.
+13. The only file that's read is my design, apart from what saving needs.
 
 ## Other rules
 - Names that differ only in case, spacing, invisible characters or the kind of dash are the same
@@ -33,7 +37,12 @@
 - The program never makes up odds. A failure with no estimate at all comes first, marked `?`. A pair
   with just one ranks at that estimate, and reads as `≤4%` and "no estimate".
 - At equal odds, single failures come first, then fully rated pairs, then pairs with one estimate.
-  Within each kind they go by name, with capitals first.
+  Within each kind they go by exact spelling, with capitals first, and an odd dash isn't a hyphen.
+- A total above zero never reads as 0%. Below the least odds that a pair can have, it reads as
+  `<0.0000000000000000000001%`, and so does "if it fails".
+- A share that's exactly halfway between two tenths rounds up. If the total is zero, each is 0.0%.
+- Parts whose shares read the same are printed in the order of the list of parts.
+- Only the parts in that list count as having no estimate, so an erased one makes no range.
 - The program lays the drawing out. Moving a block means changing its place in its chain, or its
   branch's place in its group.
 - A selected failure is scrolled to the first stopped block that no spare makes up for. Left and
@@ -44,7 +53,8 @@
 - An erased part keeps its odds and supplies, in the file too, and has them again if it's redrawn.
 - A rename never merges two parts, so a name that's in use is refused. So is the name of an erased
   part's supply. Taking the name of any other erased part forgets that part's odds and supplies.
-- An empty drawing has no failures. `--report` on a missing file is an error.
+- An empty drawing has no failures, no total and no table of parts.
+- `--report` on a missing file is an error.
 - If a save finds that another program has changed the file, or it can't be written, the screen says
   "Not saved". A file that has been removed is written again.
 - A session that changed anything saves once more as it ends. So does one whose changes were all
