@@ -24,13 +24,21 @@ data Options {
 
 Options is cli.Cli { file as "FILE" }
 
+fn Options.path(self) -> Path { @file?.path() else "satellite.json" }
+
 // How long the program has to finish after a signal such as SIGTERM.
 const time_to_stop = 5s
 
 const save_interval = 250ms
 
-// Nothing else writes a file, and nothing is saved unless the file was missing or held a design.
-claim never uses files except [files.read, DesignFile.save, DesignFile.save_beside]
+// Nothing else reads or writes a file, and the one that's opened is the design that she named.
+claim never uses files except [storage.open, DesignFile.save, DesignFile.save_beside]
+
+claim before storage.open(path) {
+  any cli.read<Options>(_, _, _, _, _) returned options { identical(path, options.path()) }
+}
+
+// Nothing is saved unless the file was missing or held a design.
 claim before DesignFile.save(_, _) { storage.open returned _ }
 claim before DesignFile.save_beside(_, _) { storage.open returned _ }
 
@@ -136,9 +144,7 @@ fn print_report(file: DesignFile, saved: Design) -> u8 {
 
 fn main() -> u8 {
   options = cli.read<Options>("failpaths") catch e { return cli.report(e) }
-  (file, saved) = storage.open(options.file?.path() else "satellite.json") catch e {
-    return complain(e.message)
-  }
+  (file, saved) = storage.open(options.path()) catch e { return complain(e.message) }
 
   if options.report { return print_report(file, saved) }
 

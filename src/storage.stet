@@ -14,7 +14,9 @@ pub data Problem { message: Text }
 
 // A missing file is an empty design. It isn't created until there's something to save.
 pub fn open(path: Path) -> (DesignFile, Design) {
-  claim never uses files except [files.read]
+  claim never uses files except [io.read]
+  claim before io.read(source, _) { identical(source, path) }
+  claim if succeeds { identical(result.0.path, path) }
 
   // A DesignFile is the only way to save, so a file that can't be read is never overwritten.
   claim if succeeds {
