@@ -1,4 +1,5 @@
 import random
+import ./model
 import ./notation { circled, drawn, random_chain, random_parts, some_names }
 
 fn as_text(failures: [Failure]) -> List<Text> {
@@ -45,35 +46,16 @@ test "so does a supply that's shared further up" {
 
 test "a supply that's also a block is one part" { expect found("(A | P)", [("A", "P")]) == "P" }
 
-// A slow model, written from the spec's words. It shares no code with the analysis.
-fn model_passes(chain: [Stage], down: [Name]) -> Bool {
-  chain.all(stage => match stage {
-    :block(name) => not down.has(name)
-    :group(group) => group.branches.count(branch => model_passes(branch, down)) >= group.needed
-  })
-}
-
-fn model_ends_service(chain: [Stage], known: Parts, failed: [Name]) -> Bool {
-  var down = copy failed
-  for _ in some_names {
-    for name, part in known {
-      if part.supplies.any(supply => down.has(supply)) { down.push_unique(name) }
-    }
-  }
-
-  not model_passes(chain, down)
-}
-
 test "it lists what trying every failure and every pair would" (seed: u64) {
   var rng = random.new(seed), expected = List<Text>()
   chain = random_chain(edit rng)
   known = random_parts(edit rng)
-  singles = some_names.filter(name => model_ends_service(chain, known, [name]))
+  singles = some_names.filter(name => model.ends_service(chain, known, [name]))
   expected.extend(singles)
   for at, first in some_names {
     for second in some_names[at + 1..] {
       if singles.has(first) or singles.has(second) { continue }
-      if model_ends_service(chain, known, [first, second]) { expected.push("{first}+{second}") }
+      if model.ends_service(chain, known, [first, second]) { expected.push("{first}+{second}") }
     }
   }
 

@@ -1,0 +1,43 @@
+import random
+import ./budget { TooTangled }
+import ./model
+import ./notation { drawn, random_chain, random_parts, some_names }
+
+fn decided(
+  chain: [Stage],
+  known: Parts,
+  order: [Name],
+  steps_left: Int = budget.max_steps,
+) -> Decisions {
+  var allowed = Budget { steps_left }
+  Decisions.of(chain, known, Set.of(order), edit allowed)
+}
+
+fn Decisions.ends_service(self, failed: [Name]) -> Bool {
+  var id = @start
+  while id > goes_on {
+    node = @nodes[id]
+    id = if failed.has(@order[node.part]) { node.if_fails } else { node.if_works }
+    expect @nodes[id].part > node.part
+  }
+
+  id == ends
+}
+
+test "in any order of asking, it answers any number of failures as the model does" (seed: u64) {
+  var rng = random.new(seed), order = copy some_names
+  (chain, known) = (random_chain(edit rng), random_parts(edit rng))
+  rng.shuffle(edit order)
+  decisions = decided(chain, known, order)
+  for _ in 0..50 {
+    out_of = 2 + rng.below(4)
+    failed = some_names.filter(_ => rng.below(out_of) == 0)
+    expect decisions.ends_service(failed) == model.ends_service(chain, known, failed)
+  }
+}
+
+test "it gives up when its steps run out" {
+  chain = drawn("2(A | B | C) (A | D)")
+  expect decided(chain, Parts(), some_names, 100).ends_service(["A", "D"])
+  expect decided(chain, Parts(), some_names, 10) fails TooTangled {}
+}
