@@ -9,6 +9,8 @@ pub type Chance = i128
 const units_in_one = 1_000_000_000_000
 const zero_characters = ascii_set("+-0.")
 
+pub fn complement(odds: Odds) -> Odds { Odds.units(units_in_one - odds.units) }
+
 pub fn alone(odds: Odds) -> Chance { i128(odds.units) * units_in_one }
 
 // Failures are taken to be independent. What two parts share is drawn as a part of its own.
@@ -48,9 +50,12 @@ fn read_with_commas(text: Str) -> F64? {
 pub fn exact_text(odds: Odds) -> Text { "{(odds * 100).text().without_trailing_zeros()}%" }
 
 // A percentage, to three significant digits.
-pub fn percent_text(chance: Chance) -> Text {
-  if chance == 0 { return "0%" }
-  percent = F64(chance) / 1e22
+pub fn percent_text(chance: Chance) -> Text { rounded_percent(F64(chance)) }
+
+// The same, for a chance that needn't be a whole number of units. It's zero, or at least one unit.
+pub fn rounded_percent(chance: F64) -> Text {
+  if chance == 0.0 { return "0%" }
+  percent = chance / 1e22
   places = max(2 - percent.log10().floor().to_int_clamped(-22, 2), 0)
   "{percent.to_fixed(places).without_trailing_zeros()}%"
 }
@@ -60,9 +65,11 @@ pub fn estimate_text(estimate: Odds?) -> Text {
 }
 
 // The same chance as "1 in 2,500", which is easier to compare when it's small.
-pub fn one_in_text(chance: Chance) -> Text {
-  if chance == 0 { return "never" }
-  one_in = 1e24 / F64(chance)
+pub fn one_in_text(chance: Chance) -> Text { rounded_one_in(F64(chance)) }
+
+pub fn rounded_one_in(chance: F64) -> Text {
+  if chance == 0.0 { return "never" }
+  one_in = 1e24 / chance
   if one_in < 100.0 { return "1 in {one_in.to_fixed(1).without_trailing_zeros()}" }
   if one_in < 1e9 { return "1 in {one_in.to_fixed(0).with_commas()}" }
   exponent = one_in.log10().floor()

@@ -1,0 +1,159 @@
+import random
+import ./design { Design }
+import ./diagram { Name }
+import ./model
+import ./notation { drawn, random_chain, random_parts }
+import ./parts { Part }
+
+fn rated(notation: Str, estimates: [(Name, Odds)]) -> Design {
+  Design {
+    chain: drawn(notation),
+    parts: Map.of(estimates, ((name, odds)) => (name, Part { odds })),
+  }
+}
+
+fn Design.risk(self) -> Risk { Risk.of(@chain, @parts) }
+
+fn Design.total(self) -> Text {
+  (@risk().headline() else "").trim_prefix("Odds of losing the service: ")
+}
+
+expect design.example().risk().headline() == "Odds of losing the service: 4.16% (1 in 24.1)"
+expect Design {}.risk().headline() is none
+
+fn three_spares() -> Design {
+  rated("Amp (X | Y | Z)", [("Amp", 0.01), ("X", 0.3), ("Y", 0.3), ("Z", 0.3)])
+}
+
+expect three_spares().total() == "3.67% (1 in 27.2)"
+
+fn example_without(names: [Name]) -> Design {
+  var relay = design.example()
+  relay.estimate(names, none)
+  relay
+}
+
+test "missing estimates make a range, unless its ends read the same" {
+  expect example_without(["Spare amp"]).total() == "3.54% to 11.3% (1 part has no estimate)"
+  expect rated("(A | B)", []).total() == "0% to 100% (2 parts have no estimate)"
+  expect rated("A (B | C)", [("A", 0.1), ("B", 0.00001)]).total() == "10% (1 part has no estimate)"
+}
+
+fn spares(count: Int, each_has: Odds) -> Design {
+  names = List.filled_by(count, at => "S{at}")
+  rated("({names.join(" | ")})", names.map(name => (name, each_has)))
+}
+
+test "a total reads as 0% only if it's zero" {
+  var four = spares(4, 0.0001)
+  expect four.total() == "0.00000000000001% (1 in 1e16)"
+  four.estimate(["S2"], Odds(0))
+  expect four.total() == "0% (never)"
+  expect spares(2, 0.000000000001).total() == "0.0000000000000000000001% (1 in 1e24)"
+  expect spares(4, 0.0000015).total() == "0.000000000000000000000506% (1 in 2e23)"
+  expect spares(each(3, 30, 300), 0.000000000001).total()
+    == "<0.0000000000000000000001% (less than 1 in 1e24)"
+}
+
+fn expect_total_to_read_as_its_row(a: Odds, b: Odds) {
+  // C makes no difference, but for the errors of multiplying by its odds and adding up again.
+  pair = rated("(C A | A | B C | B)", [("A", a), ("B", b), ("C", 0.123456789)])
+  chance = odds.together(a, b)
+  expect pair.total() == "{odds.percent_text(chance)} ({odds.one_in_text(chance)})"
+}
+
+test "a total that's one pair reads as its row" (a: Odds, b: Odds) {
+  expect_total_to_read_as_its_row(a, b)
+}
+
+test "so it does halfway between two figures, and just beside that" {
+  scale = 10.pow(each(0, 6, 7, 8))
+  for digits in 1_005..10_000 by 70 {
+    halfway = Odds.units(digits * scale)
+    for other in [Odds(1), Odds(0.1), Odds(0.999999999999)] {
+      expect_total_to_read_as_its_row(halfway, other)
+    }
+  }
+}
+
+// Odds of every size, with 0 and 1 among them.
+fn random_odds(edit rng: random.Rng) -> Odds {
+  match rng.below(8) {
+    0 => Odds.units(rng.below(2) * model.certain)
+    1 | 2 => Odds.units(rng.below(10.pow(1 + rng.below(12))))
+    else => Odds.units(rng.below(model.certain))
+  }
+}
+
+fn random_design(edit rng: random.Rng) -> Design {
+  var drawing = Design { chain: random_chain(edit rng), parts: random_parts(edit rng) }
+  for name in drawing.parts_in_use() { drawing.estimate([name], random_odds(edit rng)) }
+  drawing
+}
+
+// The model of one design.
+type Truth { estimates: Map<Name, Odds>, fatal: List<List<Name>> }
+
+fn Truth.new(drawing: Design) -> Truth {
+  names = drawing.parts_in_use()
+  Truth {
+    estimates: Map.of(
+      names,
+      name => (name, odds_of(drawing.parts, name) else panic("all are rated")),
+    ),
+    fatal: model.fatal_sets(drawing.chain, drawing.parts, names),
+  }
+}
+
+// The exact total, with some parts' odds changed. A later change outranks an earlier one.
+fn Truth.total(self, changes: [(Name, Odds)] = []) -> Integer {
+  var estimates = copy @estimates
+  for (name, changed) in changes { estimates[name] = changed }
+  model.chance_of(@fatal, estimates)
+}
+
+// The float that's nearest to an exact total.
+fn Truth.nearest(self, total: Integer) -> Figure {
+  units = total.mul(Integer.from_int(10).pow(24))
+  whole = Integer.from_int(model.certain).pow(@estimates.size)
+  if not total.is_zero() and units.compare(whole) < 0 { return :tiny }
+  :about(units.divide_to_float(whole) else panic("it fits"))
+}
+
+fn Design.figures(self) -> Figures {
+  :worked_out(known) = @risk() else panic("it's a small design")
+  known
+}
+
+// Keeping 24 digits first can only tip a value that's all but halfway between two floats.
+fn is_close(ours: Figure, exact: Figure) -> Bool {
+  (:about(a), :about(b)) = (ours, exact) else return ours == exact
+  a == b or a == b.nextafter(a)
+}
+
+test "the total is what adding up every combination of failures gives" (seed: u64) {
+  var rng = random.new(seed)
+  drawing = random_design(edit rng)
+  (truth, total) = (Truth(drawing), drawing.figures().total)
+  expect is_close(total.low, truth.nearest(truth.total())) and total.high == total.low
+}
+
+fn Figure.value(self) -> F64 {
+  if self is :about(chance) { chance } else { 0.5 }
+}
+
+test "a range goes from never failing to always failing, and holds the true chance" (seed: u64) {
+  var rng = random.new(seed), drawing = random_design(edit rng)
+  truth = Truth(drawing)
+  missing = drawing.parts_in_use().filter(_ => rng.below(3) == 0)
+  drawing.estimate(missing, none)
+  known = drawing.figures()
+  expect known.missing_estimates == missing.size
+  expect is_close(known.total.low, truth.nearest(truth.total(missing.map(name => (name, Odds(0))))))
+  expect is_close(
+    known.total.high,
+    truth.nearest(truth.total(missing.map(name => (name, Odds(1))))),
+  )
+  hidden = truth.nearest(truth.total())
+  expect known.total.low.value() <= hidden.value() <= known.total.high.value()
+}
