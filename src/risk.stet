@@ -1,8 +1,8 @@
-// The odds of losing the service, by any combination of failures.
+// The odds of losing the service, by any combination of failures, and each part's share of them.
 import big { Integer }
 import ./budget { Budget }
 import ./decisions { Decisions }
-import ./diagram { Stage }
+import ./diagram { Name, Stage }
 import ./odds { Odds }
 import ./parts { Parts, lifelines, odds_of }
 import ./precise { Precise }
@@ -14,7 +14,13 @@ pub type Figure = about(F64) | tiny
 // `low` is the chance if the parts that have no estimate never fail, and `high` if they all do.
 pub data Range { low: Figure, high: Figure }
 
-pub data Figures { total: Range, missing_estimates: Size }
+// How much of the total would go if a part could never fail, in tenths of a percent.
+pub type Share = Int where 0 <= it <= 1_000
+
+// There's no share while any estimate is missing.
+pub data PartFigures { share: Share?, if_it_fails: Range }
+
+pub data Figures { total: Range, missing_estimates: Size, by_part: Map<Name, PartFigures> }
 
 pub type Risk = nothing_drawn | too_tangled | worked_out(Figures)
 
@@ -36,22 +42,67 @@ fn figures(questions: Decisions, parts: Parts) -> Figures {
     weigh(questions, estimates.map(estimate => estimate else Odds(1)))
   }
 
-  Figures { total: Range { low: Figure.of(low), high: Figure.of(high) }, missing_estimates }
+  var by_part = Map<Name, PartFigures>()
+  for at, name in questions.order {
+    by_part[name] = PartFigures {
+      share: if missing_estimates == 0 { low.share(at) } else { none },
+      if_it_fails: Range.of(low.after_failure(at), high.after_failure(at)),
+    }
+  }
+
+  Figures { total: Range.of(low.total, high.total), missing_estimates, by_part }
 }
 
-// The chance that the service ends, if the parts in the order of asking have these odds.
-fn weigh(questions: Decisions, estimates: [Odds]) -> Precise {
+// The chance that the service ends, at one choice of odds. The lists go by the order of asking. A
+// part's swing is how much likelier the end is if that part fails than if it works.
+type Weighing {
+  total: Precise,
+  failing: List<Precise>,
+  working: List<Precise>,
+  swings: List<Precise>,
+}
+
+fn weigh(questions: Decisions, estimates: [Odds]) -> Weighing {
   failing = estimates.map(estimate => Precise.of(estimate))
   working = estimates.map(estimate => Precise.of(odds.complement(estimate)))
 
-  // The chance of going from each node to the end of the service.
+  // The chance of going from each node to the end of the service. The first two are the answers.
   var danger: List<Precise> = [precise.one, precise.zero]
-  for node in questions.nodes[danger.size..] {
+  for node in questions.nodes[2..] {
     by_failing = failing[node.part].times(danger[node.if_fails])
     danger.push(by_failing.plus(working[node.part].times(danger[node.if_works])))
   }
 
-  danger[questions.start]
+  // The chance of coming to each node. With that, one more pass gives every part's swing.
+  var reach = List.filled(danger.size, precise.zero)
+  var swings = List.filled(estimates.size, precise.zero)
+  reach[questions.start] = precise.one
+  for id in reverse 2..danger.size {
+    (node, here) = (questions.nodes[id], reach[id])
+    if here.is_zero() { continue }
+    reach[node.if_fails] = reach[node.if_fails].plus(here.times(failing[node.part]))
+    reach[node.if_works] = reach[node.if_works].plus(here.times(working[node.part]))
+    swing = danger[node.if_fails].minus(danger[node.if_works])
+    swings[node.part] = swings[node.part].plus(here.times(swing))
+  }
+
+  Weighing { total: danger[questions.start], failing, working, swings }
+}
+
+fn Weighing.after_failure(self, part: Size) -> Precise {
+  @total.plus(@working[part].times(@swings[part]))
+}
+
+// It's rounded twice, first to drop the arithmetic's errors, so that a tie always goes up.
+fn Weighing.share(self, part: Size) -> Share {
+  if @total.is_zero() { return 0 }
+  fine = @failing[part].times(@swings[part]).fraction_of(@total, places) else panic("it isn't zero")
+  tenths = fine.div_rounded(Integer.from_int(10).pow(places - 3), :half_up)
+  tenths?.to_int() else panic("no drop is larger than the total")
+}
+
+fn Range.of(low: Precise, high: Precise) -> Range {
+  Range { low: Figure.of(low), high: Figure.of(high) }
 }
 
 // An odds.Chance has this many places.
@@ -103,4 +154,19 @@ pub fn Risk.headline(self) -> Text? {
   }
 
   "Odds of losing the service: {total}"
+}
+
+fn Risk.of_part(self, name: Name) -> PartFigures? {
+  if self is :worked_out(known) { known.by_part[name] } else { none }
+}
+
+// `name` has to be in the list of parts, here and below.
+pub fn Risk.share(self, name: Name) -> Share? { (try @of_part(name)).share }
+
+pub fn Risk.share_text(self, name: Name) -> Text {
+  if @share(name) is some(tenths) { "{tenths / 10}.{tenths % 10}%" } else { "?" }
+}
+
+pub fn Risk.if_it_fails_text(self, name: Name) -> Text {
+  if @of_part(name) is some(part) { part.if_it_fails.text() } else { "?" }
 }

@@ -1,6 +1,5 @@
 import random
 import ./design { Design }
-import ./diagram { Name }
 import ./model
 import ./notation { drawn, random_chain, random_parts }
 import ./parts { Part }
@@ -156,4 +155,60 @@ test "a range goes from never failing to always failing, and holds the true chan
   )
   hidden = truth.nearest(truth.total())
   expect known.total.low.value() <= hidden.value() <= known.total.high.value()
+}
+
+// A part's share, and the total if it fails.
+fn Design.part(self, name: Name) -> Text {
+  "{@risk().share_text(name)} {@risk().if_it_fails_text(name)}"
+}
+
+test "spares that are in no row of the report can have the largest share" {
+  expect three_spares().part(each("X", "Y", "Z")) == "72.8% 9.91%"
+  expect three_spares().part("Amp") == "26.5% 100%"
+}
+
+test "while an estimate is missing there are no shares, and a part's failure gives a range" {
+  relay = example_without(["Spare amp"])
+  expect relay.part("Amp") == "? 3.54% to 100%" and relay.part("Antenna") == "? 100%"
+  expect relay.part("Gyro 1") == "? 14.6% to 21.4%" and relay.part("Spare amp") == "? 11.3%"
+}
+
+test "any total above zero has shares, however small it is" {
+  expect spares(4, 0.0001).part("S0") == "100.0% 0.0000000001%"
+  expect spares(300, 0.000000000001).part("S0") == "100.0% <0.0000000000000000000001%"
+}
+
+test "if the total is zero, so is each share" {
+  var four = spares(4, 0.0001)
+  four.estimate(["S2"], Odds(0))
+  expect four.part("S0") == "0.0% 0%" and four.part("S2") == "0.0% 0.0000000001%"
+}
+
+test "a part that makes no difference has no share" {
+  expect rated("A (A | B)", [("A", 0.1), ("B", 0.5)]).part("B") == "0.0% 10%"
+}
+
+// Without A the total would go from 80% to 75%, which is a drop of 6.25%.
+expect rated("A B", [("A", 0.2), ("B", 0.75)]).part("A") == "6.3% 100%"
+
+test "each part's figures are what the model gives when it never fails, and when it has" (
+  seed: u64,
+) {
+  var rng = random.new(seed), drawing = random_design(edit rng)
+  (truth, names) = (Truth(drawing), drawing.parts_in_use())
+  missing = names.filter(_ => rng.below(10) == 0)
+  drawing.estimate(missing, none)
+  (known, total) = (drawing.figures(), truth.total())
+  expect Set.of(known.by_part.keys()) == Set.of(names)
+  for name in names {
+    PartFigures { share, if_it_fails } = known.by_part[name]
+    for (figure, unknown) in [(if_it_fails.low, Odds(0)), (if_it_fails.high, Odds(1))] {
+      changes = missing.map(other => (other, unknown)) + [(name, Odds(1))]
+      expect is_close(figure, truth.nearest(truth.total(changes)))
+    }
+
+    drop = total.sub(truth.total([(name, Odds(0))]))
+    tenths = drop.mul_int(1_000).div_rounded(total, :half_up)?.to_int() else 0
+    expect if missing.is_empty() { share is some(ours) and ours == tenths } else { share is none }
+  }
 }
