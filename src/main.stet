@@ -12,6 +12,7 @@ import extra/term_ui as ui
 import ./app { App }
 import ./design { Design }
 import ./report
+import ./risk { Risk }
 import ./storage { DesignFile }
 import ./view
 
@@ -19,7 +20,7 @@ import ./view
 // is kept in FILE, which is satellite.json unless you name another.
 data Options {
   file: cli.File?,
-  report: Bool,  // print the ranked failures, and exit
+  report: Bool,  // print the total odds, the ranked failures and each part's share, and exit
 }
 
 Options is cli.Cli { file as "FILE" }
@@ -131,13 +132,18 @@ fn save_or_print(edit state: State) -> Bool {
   true
 }
 
+fn report_text(saved: Design) -> Text {
+  failures = report.as_text(report.findings(saved.chain, saved.parts))
+  overall = Risk.of(saved.chain, saved.parts)
+  headline = overall.headline() else return failures
+  "{headline}\n{failures}\n{overall.table_text(saved.parts_in_use(), saved.parts)}"
+}
+
 fn print_report(file: DesignFile, saved: Design) -> u8 {
   claim never uses files
 
   if not file.exists() { return complain("there's no file {file.path.display()}") }
-  io.write_stdout(report.as_text(report.findings(saved.chain, saved.parts))) catch e {
-    return complain("can't print the report: {e}")
-  }
+  io.write_stdout(report_text(saved)) catch e { return complain("can't print the report: {e}") }
 
   0
 }

@@ -5,7 +5,8 @@ import tasks
 import unix { FakeTerminal }
 import extra/tui
 import ./diagram { Group }
-import ./notation { written }
+import ./notation { drawn, written }
+import ./odds { Odds }
 
 with Env = FakeEnv.new(),
   Fs, Disk, FileInfo, FileControl = FakeDisk.new(),
@@ -41,12 +42,13 @@ test "it says so if there's no terminal" {
   expect main() == 1 and Log.lines.any(line => line.contains("can't use the terminal"))
 }
 
-test "--report prints the ranked failures" {
+test "--report prints the total, the ranked failures and the parts" {
   run_as_written()
   io.save("relay.json", design.example().to_json())
   Env.arguments = ["relay.json", "--report"]
   expect main() == 0
   expect (Stdout.out.utf8() else "").lines() == [
+    "Odds of losing the service: 4.16% (1 in 24.1)",
     "What would end the service: 4 single failures, 10 pairs",
     "",
     " #  Kind    Odds                Failure",
@@ -64,7 +66,62 @@ test "--report prints the ranked failures" {
     "12  pair    0.04%  1 in 2,500   Bus A + Rx B",
     "13  pair    0.04%  1 in 2,500   Bus B + Rx A",
     "14  pair    0.01%  1 in 10,000  Bus A + Bus B",
+    "",
+    "Share  Odds  If it fails  Part",
+    "35.1%  1.5%  100%         Gyro PSU",
+    "16.9%  6%    15.2%        Gyro 1",
+    "16.9%  6%    15.2%        Gyro 2",
+    "15.6%  6%    14.3%        Gyro 3",
+    "14.9%  8%    11.3%        Amp",
+    "14.9%  8%    11.3%        Spare amp",
+    "9.3%   0.4%  100%         Clock",
+    "4.6%   0.2%  100%         Battery",
+    "4.5%   4%    8.69%        Rx B",
+    "4.4%   4%    8.59%        Rx A",
+    "3.5%   1%    18.4%        Bus B",
+    "2.3%   0.1%  100%         Antenna",
+    "1.1%   1%    8.59%        Bus A",
   ]
+}
+
+test "an empty drawing is printed with no total, and no parts" {
+  expect report_text(Design {}).lines()
+    == ["What would end the service: 0 single failures, 0 pairs", "", "#  Kind  Odds    Failure"]
+}
+
+test "spares that are in no row are in the total, and first among the parts" {
+  var spares = Design { chain: drawn("Amp (Z | Y | X)") }
+  spares.estimate(["Amp"], Odds(0.01))
+  spares.estimate(["X", "Y", "Z"], Odds(0.3))
+  expect report_text(spares).lines() == [
+    "Odds of losing the service: 3.67% (1 in 27.2)",
+    "What would end the service: 1 single failure, 0 pairs",
+    "",
+    "#  Kind    Odds            Failure",
+    "1  single  1%    1 in 100  Amp",
+    "",
+    "Share  Odds  If it fails  Part",
+    "72.8%  30%   9.91%        X",
+    "72.8%  30%   9.91%        Y",
+    "72.8%  30%   9.91%        Z",
+    "26.5%  1%    100%         Amp",
+  ]
+}
+
+test "shares that only read the same go in the order of the list of parts" {
+  var close = Design { chain: drawn("B a") }
+  close.estimate(["a"], Odds(0.02))
+  close.estimate(["B"], Odds(0.020001))
+  expect report_text(close).lines().last_items(2)
+    == ["49.5%  2%    100%         a", "49.5%  2%    100%         B"]
+}
+
+test "so does every part while an estimate is missing" {
+  var relay = design.example()
+  relay.estimate(["Spare amp"], none)
+  rows = report_text(relay).lines().last_items(13).map(line => line.words().list().join(" "))
+  expect rows[..2] == ["? 8% 3.54% to 100% Amp", "? 0.1% 100% Antenna"]
+  expect rows[12] == "? ? 11.3% Spare amp"
 }
 
 test "--report doesn't call a missing file safe" {
@@ -206,7 +263,8 @@ test "closing the window after Not saved keeps her design in a second file" {
   Stdout.out.clear()
   Env.arguments = ["relay.json.unsaved-1", "--report"]
   expect main() == 0
-  expect (Stdout.out.utf8() else "").lines()[3..] == ["1  pair  ?     no estimate  Rx A + Rx B"]
+  expect (Stdout.out.utf8() else "").lines()[4..6]
+    == ["1  pair  ?     no estimate  Rx A + Rx B", ""]
 }
 
 test "the second file takes the lowest free number, and the message names it" {

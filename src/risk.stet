@@ -1,5 +1,6 @@
 // The odds of losing the service, by any combination of failures, and each part's share of them.
 import big { Integer }
+import unicode
 import ./budget { Budget }
 import ./decisions { Decisions }
 import ./diagram { Name, Stage }
@@ -35,12 +36,10 @@ pub fn Risk.of(chain: [Stage], parts: Parts) -> Risk {
 fn figures(questions: Decisions, parts: Parts) -> Figures {
   estimates = questions.order.map(name => odds_of(parts, name))
   missing_estimates = estimates.count(estimate => estimate is none)
-  low = weigh(questions, estimates.map(estimate => estimate else Odds(0)))
-  high = if missing_estimates == 0 {
-    low
-  } else {
-    weigh(questions, estimates.map(estimate => estimate else Odds(1)))
-  }
+  extremes: List<Odds> = if missing_estimates == 0 { [0] } else { [0, 1] }
+  weighings =
+    extremes.map(extreme => weigh(questions, estimates.map(estimate => estimate else extreme)))
+  (low, high) = (weighings[0], weighings[weighings.size - 1])
 
   var by_part = Map<Name, PartFigures>()
   for at, name in questions.order {
@@ -169,4 +168,15 @@ pub fn Risk.share_text(self, name: Name) -> Text {
 
 pub fn Risk.if_it_fails_text(self, name: Name) -> Text {
   if @of_part(name) is some(part) { part.if_it_fails.text() } else { "?" }
+}
+
+// The table of parts, to print. The sort is stable, so equal shares keep the order of `names`.
+pub fn Risk.table_text(self, names: [Name], parts: Parts) -> Text {
+  var rows: List<List<Text>> = [["Share", "Odds", "If it fails", "Part"]]
+  for name in names.sorted_by(name => @share(name).map(tenths => -tenths) else 0) {
+    estimate = odds.estimate_text(odds_of(parts, name))
+    rows.push([@share_text(name), estimate, @if_it_fails_text(name), name])
+  }
+
+  unicode.format_table(rows, [])
 }

@@ -27,9 +27,9 @@ def check(chain, singles, pairs):
 
     command = [os.environ["PROGRAM"], "large.json", "--report"]
     lines = subprocess.run(command, check=True, capture_output=True, text=True).stdout.splitlines()
-    assert lines[0].endswith(f": {singles} single failures, {pairs:,} pairs"), lines[0]
+    assert lines[1].endswith(f": {singles} single failures, {pairs:,} pairs"), lines[1]
 
-    rows = lines[3:]
+    rows = lines[4 : lines.index("", 4)]
     assert len({row.split("  ")[-1].strip() for row in rows}) == len(rows) == singles + pairs
     percentages = [float(row.split()[2].rstrip("%")) for row in rows]
     assert percentages == sorted(percentages, reverse=True)

@@ -98,7 +98,7 @@ def check(leave, arguments):
     assert file.read_text() == THEIRS and first.is_symlink() and not first.exists()
     assert second.exists(), f"{leave.__name__} left no {second}"
     report = subprocess.run([PROGRAM, second, "--report"], check=True, capture_output=True).stdout
-    assert report.splitlines()[3:] == [b"1  pair  ?     no estimate  Rx A + Rx B"], report
+    assert report.splitlines()[4:6] == [b"1  pair  ?     no estimate  Rx A + Rx B", b""], report
     first.unlink()
     second.unlink()
 
