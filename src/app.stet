@@ -3,6 +3,7 @@ import ./design { Design }
 import ./diagram { Name }
 import ./odds
 import ./report { Finding }
+import ./risk { Risk }
 import ./selection { Direction, Selection }
 import ./sheet { Refusal, Sheet }
 
@@ -12,12 +13,14 @@ pub type Study {
   pub readonly findings: List<Finding>,
   pub readonly summary: Text,
   pub readonly parts_in_use: List<Name>,
+  pub readonly risk: Risk,
 }
   claim @design.has_one_spelling() and @design.has_tidy_names()
   claim report.findings(@design.chain, @design.parts) returns _
   claim @findings == report.findings(@design.chain, @design.parts)
   claim @summary == report.summary(@findings)
   claim @parts_in_use == @design.parts_in_use()
+  claim identical(@risk, Risk.of(@design.chain, @design.parts))
 
 fn Study.new(take design: Design) -> Study {
   claim identical(result.design, design)
@@ -26,7 +29,13 @@ fn Study.new(take design: Design) -> Study {
   // key.
   design.check_names() catch _ { panic("each name is resolved before it's put in a design") }
   findings = report.findings(design.chain, design.parts)
-  Study { summary: report.summary(findings), findings, parts_in_use: design.parts_in_use(), design }
+  Study {
+    summary: report.summary(findings),
+    findings,
+    parts_in_use: design.parts_in_use(),
+    risk: Risk.of(design.chain, design.parts),
+    design,
+  }
 }
 
 // What the bottom line is asking for.

@@ -30,6 +30,9 @@ const report_columns = [
 // A row of the report may be cut short, so there's room under the drawing for two long names.
 const description_rows = 3
 
+const share_columns = "100.0%".size
+
+const figure = Style { bold: true }
 const muted = Style { dim: true }
 const warning = Style { color: :red, bold: true }
 
@@ -45,13 +48,14 @@ pub fn show(edit state: App, title: Str) {
 
   if state.save_problem is some(problem) { ui.label("Not saved: {problem}", style: warning) }
   ui.panel(title, height: :fill, () => drawing(edit state))
+  if state.study.risk.headline() is some(total) { ui.text(total, style: figure) }
   ui.row(height: :percent(38), () => {
     ui.panel(
       "Ends the service: {state.study.summary}",
       width: :fill,
       () => findings_list(edit state),
     )
-    ui.panel("Parts", width: :percent(28), () => parts_list(edit state))
+    ui.panel("Parts: odds, share", width: :percent(34), () => parts_list(edit state))
   })
 
   if state.question is some(question) { return prompt.show(edit state, question) }
@@ -79,12 +83,14 @@ fn key_summary() -> Text {
 fn status_line(state: App) {
   if not state.notice.is_empty() { return ui.label(state.notice, style: warning) }
   if ui.has_focus("report") { return ui.label(report_note(state)) }
-  names: List<Name> = if ui.has_focus("parts") and state.chosen_part() is some(name) {
-    [name]
-  } else {
-    state.selected_parts()
+  if ui.has_focus("parts") and state.chosen_part() is some(name) {
+    return ui.row(gap: 2, () => {
+      ui.label(part_description(state.study.design.parts, name), width: :fill)
+      ui.label("Total if it fails: {state.study.risk.if_it_fails_text(name)}", style: figure)
+    })
   }
 
+  names = state.selected_parts()
   ui.label(match names {
     [] => ""
     [name] => part_description(state.study.design.parts, name)
@@ -236,6 +242,7 @@ fn parts_list(edit state: App) {
     estimate = parts.odds_of(state.study.design.parts, names[at])
     ui.label(names[at], width: :fill)
     ui.label(odds.estimate_text(estimate), style: if estimate is none { warning } else { Style {} })
+    ui.label(state.study.risk.share_text(names[at]).pad_start(share_columns))
   }))
 
   outage_keys(edit state)

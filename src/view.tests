@@ -4,6 +4,7 @@ import extra/tui { Frame }
 import ./design { Design }
 import ./diagram { Group }
 import ./notation { circled, drawn, written }
+import ./risk
 
 const down = "\x1b[B"
 const right = "\x1b[C"
@@ -442,6 +443,7 @@ test "any keys, on a screen of any size, leave a design that saves and a report 
   current = tester.state.study.design
   expect Design.from_json(current.to_json()) == current
   expect tester.state.study.findings == report.findings(current.chain, current.parts)
+  expect tester.state.study.risk == risk.Risk.of(current.chain, current.parts)
 }
 
 test "a name that's pasted with a non-breaking hyphen isn't its own spare" {
@@ -480,3 +482,56 @@ test "a part that's circled by two supplies needs both" {
 }
 
 expect after_typing("sBus 1 2\rpBus 12\r").failures() == "Bus 1 2"
+
+// The screen's rows, with single spaces.
+fn Tester.rows(edit self) -> List<Text> {
+  @screen().lines().map(line => line.words().list().join(" "))
+}
+
+fn Tester.shows_total(edit self, total: Str) -> Bool {
+  @rows().has("Odds of losing the service: {total}")
+}
+
+test "the total and the shares follow each edit, undo and redo" {
+  var tester = after_typing("")
+  expect not tester.screen().contains("Odds of losing")
+  tester.press("sA\ro10%\rpB\ro10%\r")
+  expect tester.shows_total("1% (1 in 100)")
+  tester.press("wcBus\r")
+  expect tester.shows_total("1% to 100% (1 part has no estimate)")
+  expect tester.rows().any(row => row.contains("A 10% ?"))
+  tester.press("\t\t{down}{down}o5%")
+  expect tester.shows_total("1% to 100% (1 part has no estimate)")
+  tester.press("\r")
+  expect tester.shows_total("5.95% (1 in 16.8)")
+  for part in ["A 10% 16.0%", "B 10% 16.0%", "Bus 5% 83.2%"] {
+    expect tester.rows().any(row => row.contains(part))
+  }
+
+  expect tester.screen().contains("Total if it fails: 100%")
+  tester.press(arrows[0].repeat(2))
+  expect tester.rows().has("A: 10%, needs power from Bus Total if it fails: 14.5%")
+  expect tester.press("u").text().contains("Total if it fails: 10% to 100%")
+  expect tester.shows_total("1% to 100% (1 part has no estimate)")
+  tester.press("U")
+  expect tester.shows_total("5.95% (1 in 16.8)")
+}
+
+test "erasing the one part that has no estimate ends the range" {
+  var tester = Tester(design.example())
+  tester.press("lllljo?\r")
+  expect tester.shows_total("3.54% to 11.3% (1 part has no estimate)")
+  tester.press("x")
+  expect tester.shows_total("11.3% (1 in 8.9)")
+}
+
+test "the longest figures are shown in full on a small screen" {
+  var tester = after_typing("sA\ro1.11e-8\rpB\ro1.11e-8\rpC\ro1.11e-8\rpD\r")
+  expect tester.rows()
+    .join(" ")
+    .contains("0% to 0.000000000000000000000137% (1 part has no estimate)")
+  tester = after_typing(
+    "s{"Long name ".repeat(9)}\ro0\rpB\ro1.11e-9\rpC\ro1.11e-9\rpD\r\t\t{down.repeat(3)}"
+  )
+  expect tester.screen().contains("Total if it fails: 0% to 0.000000000000000123%")
+}
