@@ -2,8 +2,9 @@
 // knows whether the service ends. No path asks about a part twice, and no two paths can both be
 // taken, so the chances of the paths can be multiplied out and added up.
 import ./budget { Budget }
-import ./diagram { Name, Stage }
+import ./diagram { Name }
 import ./parts { Parts, lifelines }
+import ./shape { Shape }
 
 // A node's position in the list. Each node comes after the two that it leads to.
 pub type Id = u32
@@ -24,13 +25,13 @@ pub data Decisions { order: List<Name>, nodes: List<Node>, start: Id }
 // `order` has each part that the drawing relies on. It affects how much work this is, and no
 // answer.
 pub fn Decisions.of(
-  chain: [Stage],
+  shape: Shape,
   parts: Parts,
   take order: Set<Name>,
   edit budget: Budget,
 ) -> Decisions {
   var builder = Builder { parts, order, budget }
-  start = builder.chain(chain).id
+  start = builder.piece(shape).id
   budget = builder.budget
   Decisions { order: builder.order.keys(), nodes: take builder.nodes, start }
 }
@@ -47,31 +48,20 @@ type Builder {
 // The node that decides whether some piece of the drawing works, and the last part in that piece.
 data Piece { id: Id, last_part: u32 }
 
-fn Builder.chain(edit self, chain: [Stage]) -> Piece {
+fn Builder.piece(edit self, shape: Shape) -> Piece {
   var pieces = List<Piece>()
-  for stage in chain { pieces.push(@stage(stage)) }
-  @at_least(pieces.size, pieces)
+  if shape.is_block() {
+    for name in lifelines(@parts, shape.name) { pieces.push(@part(name)) }
+    return @at_least(pieces.size, pieces)
+  }
+
+  for member in shape.members { pieces.push(@piece(member)) }
+  @at_least(shape.needed, pieces)
 }
 
-fn Builder.stage(edit self, stage: Stage) -> Piece {
-  var pieces = List<Piece>()
-  match stage {
-    :block(name) => {
-      for needed in lifelines(@parts, name) {
-        part = u32(@order.position(needed) else panic("the order has every part"))
-        pieces.push(Piece {
-          id: @node(Node { part, if_works: goes_on, if_fails: ends }),
-          last_part: part,
-        })
-      }
-
-      @at_least(pieces.size, pieces)
-    }
-    :group(group) => {
-      for branch in group.branches { pieces.push(@chain(branch)) }
-      @at_least(group.needed, pieces)
-    }
-  }
+fn Builder.part(edit self, name: Name) -> Piece {
+  part = u32(@order.position(name) else panic("the order has every part"))
+  Piece { id: @node(Node { part, if_works: goes_on, if_fails: ends }), last_part: part }
 }
 
 // Decides whether at least `needed` of the pieces work.

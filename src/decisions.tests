@@ -1,5 +1,6 @@
 import random
 import ./budget { TooTangled }
+import ./diagram { Stage }
 import ./model
 import ./notation { drawn, random_chain, random_parts, some_names }
 
@@ -10,7 +11,7 @@ fn decided(
   steps_left: Int = budget.max_steps,
 ) -> Decisions {
   var allowed = Budget { steps_left }
-  Decisions.of(chain, known, Set.of(order), edit allowed)
+  Decisions.of(Shape.of(chain), known, Set.of(order), edit allowed)
 }
 
 fn Decisions.ends_service(self, failed: [Name]) -> Bool {

@@ -7,6 +7,7 @@ import ./diagram { Name, Stage }
 import ./odds { Odds }
 import ./parts { Parts, lifelines, odds_of }
 import ./precise { Precise }
+import ./shape { Shape }
 
 // A chance that's ready to show, in the units of odds.Chance. A tiny one is above zero, but below
 // the least that a pair can have.
@@ -26,10 +27,13 @@ pub data Figures { total: Range, missing_estimates: Size, by_part: Map<Name, Par
 pub type Risk = nothing_drawn | too_tangled | worked_out(Figures)
 
 pub fn Risk.of(chain: [Stage], parts: Parts) -> Risk {
-  if chain.is_empty() { return :nothing_drawn }
+  if chain.is_empty() { :nothing_drawn } else { Risk.of_shape(Shape.of(chain), parts) }
+}
+
+fn Risk.of_shape(drawing: Shape, parts: Parts) -> Risk {
   var budget = Budget {}
-  order = Set.of(diagram.block_names(chain).flat_map(name => lifelines(parts, name).reversed()))
-  questions = Decisions.of(chain, parts, order, edit budget) catch _ { return :too_tangled }
+  order = Set.of(drawing.block_names().flat_map(name => lifelines(parts, name).reversed()))
+  questions = Decisions.of(drawing, parts, order, edit budget) catch _ { return :too_tangled }
   :worked_out(figures(questions, parts))
 }
 

@@ -1,6 +1,8 @@
 import random
 import ./notation { drawn, random_chain, random_parts, written }
 import ./report
+import ./risk { Risk }
+import ./shape { Shape }
 
 // h, j, k and l are the arrows, and their capitals move what's selected. New blocks are X and Y.
 fn Sheet.press(edit self, key: Char) {
@@ -84,6 +86,7 @@ test "blocks move along their chain, and branches up and down their group" {
 test "moving blocks never changes the report" (seed: u64) {
   var rng = random.new(seed), sheet = sheet_of(random_chain(edit rng))
   known = random_parts(edit rng)
+  start = copy sheet.root
   before = report.findings(sheet.root, known)
   keys = "hjkll]wHJKLHJKL".char_list()
   for _ in 0..30 {
@@ -91,6 +94,8 @@ test "moving blocks never changes the report" (seed: u64) {
   }
 
   expect report.findings(sheet.root, known) == before
+  expect Shape.of(sheet.root) == Shape.of(start)
+  expect Risk.of(sheet.root, known) == Risk.of(start, known)
 }
 
 test "something is always selected, and a refusal changes nothing" (seed: u64) {
