@@ -16,6 +16,10 @@ pub const goes_on: Id = 1
 // `part` is a position in the order of asking, and it rises along every path.
 pub data Node { part: u32, if_works: Id, if_fails: Id }
 
+// This pays for a part's figures, and keeps the parts, and so the depth of `choose`, within the
+// stack.
+const steps_per_part = 200
+
 const after_every_part = u32.max_value()
 
 fn answer(id: Id) -> Node { Node { part: after_every_part, if_works: id, if_fails: id } }
@@ -30,6 +34,7 @@ pub fn Decisions.of(
   take order: Set<Name>,
   edit budget: Budget,
 ) -> Decisions {
+  budget.spend(order.size * steps_per_part)
   var builder = Builder { parts, order, budget }
   start = builder.piece(shape).id
   budget = builder.budget

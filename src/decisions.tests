@@ -39,6 +39,7 @@ test "in any order of asking, it answers any number of failures as the model doe
 
 test "it gives up when its steps run out" {
   chain = drawn("2(A | B | C) (A | D)")
-  expect decided(chain, Parts(), some_names, 100).ends_service(["A", "D"])
-  expect decided(chain, Parts(), some_names, 10) fails TooTangled {}
+  fixed = some_names.size * steps_per_part
+  expect decided(chain, Parts(), some_names, fixed + 100).ends_service(["A", "D"])
+  expect decided(chain, Parts(), some_names, fixed + 10) fails TooTangled {}
 }

@@ -5,7 +5,7 @@ import tasks
 import unix { FakeTerminal }
 import extra/tui
 import ./diagram { Group }
-import ./notation { drawn, written }
+import ./notation { drawn, tangled_chain, written }
 import ./odds { Odds }
 
 with Env = FakeEnv.new(),
@@ -122,6 +122,15 @@ test "so does every part while an estimate is missing" {
   rows = report_text(relay).lines().last_items(13).map(line => line.words().list().join(" "))
   expect rows[..2] == ["? 8% 3.54% to 100% Amp", "? 0.1% 100% Antenna"]
   expect rows[12] == "? ? 11.3% Spare amp"
+}
+
+test "a design that's too tangled is printed with its failures, and no figures" {
+  var tangle = Design { chain: tangled_chain() + drawn("Amp") }
+  tangle.estimate(["Amp"], Odds(0.01))
+  printed = report_text(tangle)
+  expect printed.starts_with("Odds of losing the service: too tangled to work out\n")
+  expect printed.contains(report.as_text(report.findings(tangle.chain, tangle.parts)))
+  expect printed.contains("Part\n?      1%    ?            Amp\n?      ?     ?            P0\n")
 }
 
 test "--report doesn't call a missing file safe" {

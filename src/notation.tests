@@ -85,3 +85,13 @@ pub fn random_parts(edit rng: random.Rng) -> Parts {
 
   known
 }
+
+// Stages of three spares, picked from so few parts that each stage is tied to many others.
+pub fn tangled_chain() -> Chain {
+  var rng = random.new(1), stages = List<Text>()
+  for _ in 0..200 {
+    stages.push("(P{rng.below(100)} | P{rng.below(100)} | P{rng.below(100)})")
+  }
+
+  drawn(stages.join(" "))
+}

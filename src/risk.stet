@@ -5,7 +5,8 @@ import ./budget { Budget }
 import ./decisions { Decisions }
 import ./diagram { Name, Stage }
 import ./odds { Odds }
-import ./parts { Parts, lifelines, odds_of }
+import ./ordering
+import ./parts { Parts, odds_of }
 import ./precise { Precise }
 import ./shape { Shape }
 
@@ -32,8 +33,13 @@ pub fn Risk.of(chain: [Stage], parts: Parts) -> Risk {
 
 fn Risk.of_shape(drawing: Shape, parts: Parts) -> Risk {
   var budget = Budget {}
-  order = Set.of(drawing.block_names().flat_map(name => lifelines(parts, name).reversed()))
-  questions = Decisions.of(drawing, parts, order, edit budget) catch _ { return :too_tangled }
+  questions = {
+    order = ordering.parts_in_order(drawing, parts, edit budget)
+    Decisions.of(drawing, parts, order, edit budget)
+  } catch _ {
+    return :too_tangled
+  }
+
   :worked_out(figures(questions, parts))
 }
 

@@ -212,3 +212,37 @@ test "each part's figures are what the model gives when it never fails, and when
     expect if missing.is_empty() { share is some(ours) and ours == tenths } else { share is none }
   }
 }
+
+fn Design.add_part(edit self, name: Name, odds: Odds, supplies: [Name] = []) {
+  @parts[name] = Part { odds, supplies }
+}
+
+test "150 pairs of spares on a ring of twelve buses" {
+  var ring = Design {}
+  for at in 0..150 {
+    ring.chain.append(drawn("(A{at} | B{at})"))
+    ring.add_part("A{at}", 0.01, ["Bus {at % 12}"])
+    ring.add_part("B{at}", 0.01, ["Bus {(at + 1) % 12}"])
+  }
+
+  for at in 0..12 { ring.add_part("Bus {at}", 0.005, ["Battery"]) }
+  ring.add_part("Battery", 0.002)
+  expect ring.total() == "2.99% (1 in 33.4)" and ring.part("Battery") == "6.5% 100%"
+  expect ring.part("Bus 0") == "3.7% 24.9%" and ring.part("A0") == "0.4% 4.32%"
+}
+
+test "30 cross-strapped stages on two buses" {
+  var straps = Design {}
+  for at in 0..30 {
+    straps.chain.append(
+      drawn("(RxA# AmpA# | RxA# AmpB# | RxB# AmpA# | RxB# AmpB#)".replace("#", "{at}"))
+    )
+    for side in ["A", "B"] {
+      for unit in ["Rx", "Amp"] { straps.add_part("{unit}{side}{at}", 0.02, ["Bus {side}"]) }
+      straps.add_part("Bus {side}", 0.01)
+    }
+  }
+
+  expect straps.total() == "3.73% (1 in 26.8)"
+  expect straps.part("Bus A") == "18.1% 70.5%" and straps.part("RxA0") == "1.2% 5.9%"
+}

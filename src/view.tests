@@ -3,7 +3,7 @@ import random
 import extra/tui { Frame }
 import ./design { Design }
 import ./diagram { Group }
-import ./notation { circled, drawn, written }
+import ./notation { circled, drawn, tangled_chain, written }
 import ./risk
 
 const down = "\x1b[B"
@@ -534,4 +534,14 @@ test "the longest figures are shown in full on a small screen" {
     "s{"Long name ".repeat(9)}\ro0\rpB\ro1.11e-9\rpC\ro1.11e-9\rpD\r\t\t{down.repeat(3)}"
   )
   expect tester.screen().contains("Total if it fails: 0% to 0.000000000000000123%")
+}
+
+test "a design that's too tangled has no figures, and all else works" {
+  var tester = Tester(Design { chain: tangled_chain() })
+  tester.press("wwSAmp\ro1%\r\t\t")
+  expect tester.shows_total("too tangled to work out")
+  expect tester.rows().any(row => row.contains("Amp 1% ?"))
+  tester.press("\x1b[H")
+  expect tester.screen().contains("Service ends if Amp fails.")
+  expect tester.screen().contains("Total if it fails: ?")
 }
