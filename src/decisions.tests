@@ -43,3 +43,9 @@ test "it gives up when its steps run out" {
   expect decided(chain, Parts(), some_names, fixed + 100).ends_service(["A", "D"])
   expect decided(chain, Parts(), some_names, fixed + 10) fails TooTangled {}
 }
+
+test "the longest path that the budget allows fits the stack" {
+  names = List.filled_by(budget.max_steps / steps_per_part - 500, at => "P{at.zero_pad(5)}")
+  decisions = decided(drawn("({names[1..].join(" ")} | P00000)"), Parts(), names.reversed())
+  expect decisions.ends_service(["P00000", "P00007"]) and not decisions.ends_service(["P00007"])
+}
