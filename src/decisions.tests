@@ -11,7 +11,7 @@ fn decided(
   steps_left: Int = budget.max_steps,
 ) -> Decisions {
   var allowed = Budget { steps_left }
-  Decisions.of(Shape.of(chain), known, Set.of(order), edit allowed)
+  Decisions.of(Shape.of(chain), known, order, edit allowed)
 }
 
 fn Decisions.ends_service(self, failed: [Name]) -> Bool {

@@ -25,12 +25,12 @@ const looks_per_step = 20
 
 // Every part that the drawing relies on, with each supply just before the first block that needs
 // it.
-pub fn parts_in_order(drawing: Shape, parts: Parts, edit budget: Budget) -> Set<Name> {
+pub fn parts_in_order(drawing: Shape, parts: Parts, edit budget: Budget) -> List<Name> {
   web = Web(drawing, parts, edit budget)
   var routes = List<Route>()
   for weight in part_weights { routes.push(web.route(weight, edit budget)) }
   best = routes.min_by(route => route.cost) else panic("there's a route for each weight")
-  Set.of(best.blocks.flat_map(block => lifelines(parts, web.names[block]).reversed()))
+  Set.of(best.blocks.flat_map(block => lifelines(parts, web.names[block]).reversed())).into_list()
 }
 
 fn Web.new(drawing: Shape, parts: Parts, edit budget: Budget) -> Web {

@@ -41,6 +41,6 @@ test "large voting groups on a dozen buses" {
 test "the order has just the parts that the drawing relies on" (seed: u64) {
   var rng = random.new(seed), allowed = Budget {}
   drawing = design.Design { chain: random_chain(edit rng), parts: random_parts(edit rng) }
-  expect parts_in_order(Shape.of(drawing.chain), drawing.parts, edit allowed)
-    == Set.of(drawing.parts_in_use())
+  expect parts_in_order(Shape.of(drawing.chain), drawing.parts, edit allowed).sorted()
+    == drawing.parts_in_use().sorted()
 }

@@ -2,12 +2,13 @@
 import big { Integer }
 import unicode
 import ./budget { Budget }
-import ./decisions { Decisions }
+import ./decisions { Decisions, is_ordered }
 import ./diagram { Name, Stage }
 import ./odds { Odds }
 import ./ordering
 import ./parts { Parts, odds_of }
 import ./precise { Precise }
+import ./service { carries_despite }
 import ./shape { Shape }
 
 // A chance that's ready to show, in the units of odds.Chance. A tiny one is above zero, but below
@@ -28,19 +29,23 @@ pub data Figures { total: Range, missing_estimates: Size, by_part: Map<Name, Par
 pub type Risk = nothing_drawn | too_tangled | worked_out(Figures)
 
 pub fn Risk.of(chain: [Stage], parts: Parts) -> Risk {
-  if chain.is_empty() { :nothing_drawn } else { Risk.of_shape(Shape.of(chain), parts) }
-}
-
-fn Risk.of_shape(drawing: Shape, parts: Parts) -> Risk {
-  var budget = Budget {}
-  questions = {
-    order = ordering.parts_in_order(drawing, parts, edit budget)
-    Decisions.of(drawing, parts, order, edit budget)
-  } catch _ {
-    return :too_tangled
+  // What's weighed is just the combinations of failures that end the service, each once.
+  claim before figures(questions, _) {
+    is_ordered(questions.nodes) and every failed: Set<Name> {
+      questions.lets_pass(failed) == carries_despite(chain, parts, failed)
+    }
   }
 
+  if chain.is_empty() { return :nothing_drawn }
+  questions = questions_about(Shape.of(chain), parts) else return :too_tangled
   :worked_out(figures(questions, parts))
+}
+
+// Returns none if the drawing is too tangled.
+fn questions_about(drawing: Shape, parts: Parts) -> Decisions? {
+  var budget = Budget {}
+  order = ordering.parts_in_order(drawing, parts, edit budget) catch _ { return none }
+  Decisions.of(drawing, parts, order, edit budget) catch _ { return none }
 }
 
 fn figures(questions: Decisions, parts: Parts) -> Figures {

@@ -1,7 +1,9 @@
 // What it means for the service to end, in the spec's own terms. These definitions never run: the
 // analysis is proved against them, so read them to judge what's proved.
 //
-// Each takes two failed parts. For a single failure, pass the same name twice.
+// Most take two failed parts. For a single failure, pass the same name twice.
+part proofs/service
+
 import ./diagram { Name, Stage }
 import ./parts { Parts, relies_on }
 
@@ -39,4 +41,22 @@ pub spec fn fail_alike(a: [Stage], b: [Stage]) -> Bool {
 // Whether this failure ends `a` if it ends `b`.
 pub spec fn is_no_safer(a: [Stage], b: [Stage], parts: Parts, first: Name, second: Name) -> Bool {
   not carries(a, parts, first, second) or carries(b, parts, first, second)
+}
+
+// The total is about any number of failures, and so are the rest of these.
+pub spec fn is_stopped_by(parts: Parts, name: Name, failed: Set<Name>) -> Bool {
+  any cause: Name { failed.has(cause) and relies_on(parts, name, cause) }
+}
+
+pub spec fn survives_all(stage: Stage, parts: Parts, failed: Set<Name>) -> Bool {
+  match stage {
+    :block(name) => not is_stopped_by(parts, name, failed)
+    :group(group) => group.branches.count(
+      branch => branch.all(inner => survives_all(inner, parts, failed))
+    ) >= group.needed
+  }
+}
+
+pub spec fn carries_despite(chain: [Stage], parts: Parts, failed: Set<Name>) -> Bool {
+  chain.all(stage => survives_all(stage, parts, failed))
 }
