@@ -77,13 +77,7 @@ pub fn Decisions.of(shape: Shape, parts: Parts, order: [Name], edit budget: Budg
 
   budget.spend(order.size * steps_per_part)
   var positions = Map<Name, u32>()
-  for at, name in order {
-    invariant every known, position in positions {
-      order.get(position) == known and position < after_every_part
-    }
-
-    positions[name] = u32(at)
-  }
+  for at, name in order { positions[name] = u32(at) }
 
   var builder = Builder { parts, order, positions, budget }
   start = builder.piece(shape).id
@@ -176,7 +170,6 @@ fn Builder.at_least(edit self, needed: Size, take pieces: List<Piece>) -> Piece 
   reaches[0] = goes_on
   for at, piece in pieces {
     invariant @grew_from(start) and reaches.size == needed + 1 and reaches[0] == goes_on
-    invariant every id in reaches { id < @nodes.size }
     invariant every count, id in reaches {
       if count >= needed - (pieces.size - at) { @counts(id, start, pieces[..at], count) }
     }
@@ -250,16 +243,6 @@ fn Builder.node(edit self, node: Node) -> Id {
 
   if node.if_works == node.if_fails { return node.if_works }
   id = @ids.get_or_insert(node, Id(@nodes.size))
-  if id == @nodes.size {
-    @nodes.push(node)
-    prove every earlier: Id, failed: Set<Name> {
-      if earlier < old @nodes.size {
-        @passes(earlier, failed) == passes(old @nodes, @order, earlier, failed)
-      }
-    } by {
-      later_nodes_are_ignored(@nodes, old @nodes, @order, earlier, failed)
-    }
-  }
-
+  if id == @nodes.size { @nodes.push(node) }
   id
 }

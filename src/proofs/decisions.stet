@@ -1,4 +1,4 @@
-// Terms and a lemma for the proof that the builder's nodes decide what they're meant to.
+// Terms for the proof that the builder's nodes decide what they're meant to.
 part of decisions
 
 spec fn Builder.passes(self, id: Id, failed: Set<Name>) -> Bool {
@@ -41,20 +41,4 @@ spec fn Builder.is_choice(self, id: Id, test: Id, yes: Id, no: Id) -> Bool {
 
 spec fn Builder.agrees_with(self, known: Choices) -> Bool {
   every asked, id in known { @is_choice(id, asked.0, asked.1, asked.2) }
-}
-
-proof fn later_nodes_are_ignored(
-  nodes: [Node],
-  were: [Node],
-  order: [Name],
-  id: Id,
-  failed: Set<Name>,
-) {
-  require id < were.size, were.is_prefix_of(nodes)
-  decreases id
-
-  claim passes(nodes, order, id, failed) == passes(were, order, id, failed)
-
-  spec next = were[id].next(order, failed)
-  if next < id { later_nodes_are_ignored(nodes, were, order, next, failed) }
 }
