@@ -25,7 +25,11 @@ data Options {
 
 Options is cli.Cli { file as "FILE" }
 
-fn Options.path(self) -> Path { @file?.path() else "satellite.json" }
+fn Options.path(self) -> Path {
+  claim if @file is some(named) { identical(result, named.path()) }
+
+  @file?.path() else "satellite.json"
+}
 
 // How long the program has to finish after a signal such as SIGTERM.
 const time_to_stop = 5s
