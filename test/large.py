@@ -27,6 +27,7 @@ def check(chain, singles, pairs):
 
     command = [os.environ["PROGRAM"], "large.json", "--report"]
     lines = subprocess.run(command, check=True, capture_output=True, text=True).stdout.splitlines()
+    assert "% (1 in " in lines[0], lines[0]
     assert lines[1].endswith(f": {singles} single failures, {pairs:,} pairs"), lines[1]
 
     rows = lines[4 : lines.index("", 4)]
