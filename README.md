@@ -14,6 +14,8 @@ pair of failures that would end its service, ranked by your own odds. Select one
                                         ╰╌╌╌6%╌╌╌╯
             Service ends if Gyro PSU fails. No power to Gyro 1, Gyro 2.
 
+It also gives the overall odds of losing the service, and each part's share of them.
+
 Blocks that have the same name are one part, as Clock is here. A circle names a power supply, which
 is a part too: it has odds, and can have a supply of its own.
 
@@ -26,7 +28,7 @@ So when you paste a name that's already drawn, check that the prompt says "The s
 
     stet build
     tmp/main relay.json                  # draw; press e for the example above, and ? for the keys
-    tmp/main src/example.json --report   # print a design's ranked failures
+    tmp/main src/example.json --report   # print the total, the ranked failures and the parts
 
 Each change is saved in the file, which is satellite.json if you name none. For a first drawing,
 type `s` `Rx A` Enter, then `p` `Rx B` Enter. The report has one pair. Now press `w` to select both,
@@ -54,6 +56,31 @@ in each branch that uses it.
 
 In the report, `?` marks a failure with no estimate. A pair with just one reads as `≤4%`, since it
 can't be likelier than that member.
+
+## The total, and each part's share
+`Odds of losing the service: 4.16% (1 in 24.1)` is above the report, and is the first line of
+`--report`. It counts every combination of failures that ends the service, however many parts that
+takes, so it isn't the sum of the rows. It's worked out to some 24 digits, never sampled, and then
+rounded like any odds.
+
+The list of parts shows each part's odds and then its **share**: how much of the total would go if
+that part could never fail. Shares overlap, so they can add up to more than 100%. Select a part there
+to see the total **if it fails**, under the list. `--report` ends with both, largest share first.
+
+While any part in that list has no estimate, the total and "if it fails" are ranges, from all such
+parts never failing to all of them failing, and every share is `?`.
+
+### The limit
+The program gives up after **3,000,000 steps**, which take about a third of a second. The total then
+reads "too tangled to work out", each part's two figures are `?`, and all else still works. The steps
+are counted and not timed. They depend on the connections, the groups and the supplies, and on the
+names, which break ties. They don't depend on the odds, the order of the drawing or the machine.
+
+Steps go up with the number of repeated parts and supplies that have to be kept in mind at once.
+- Designs of 300 blocks, with cross-straps, voting groups and each part on any of a dozen buses,
+  took from 30,000 to about a million steps in trials, and most took under 300,000.
+- About 70 stages of three spares, each picked at random from the same 100 parts, reach the limit.
+- So does size alone: a chain of some 5,000 blocks, or of some 400 in which each powers the next.
 
 ## If it says "Not saved"
 Either the file can't be written, or another program has changed it. You can go on drawing. However
@@ -84,8 +111,15 @@ service".
   likelier ones before less likely ones. At equal odds the order is single failures, fully rated
   pairs, and pairs with one estimate, and each kind goes by name.
 - No failure is listed above a fully rated one that's certain to be likelier.
-- After every edit, undo and redo, the report and the list of parts are those of the current design.
-  Putting them on the screen or printing them is only tested.
+- After every edit, undo and redo, the report, the list of parts, the total and each part's figures
+  are those of the current design. Putting them on the screen or printing them is only tested.
+
+**The total**
+- It's worked out from a decision diagram, whose paths to "ends" are exactly the combinations of
+  failures that end the service, of any size. No path asks about a part twice. Multiplying out those
+  paths' chances, for the total, its range and each part's figures, is only tested.
+- Repeated parts and supplies act there as they do in the report.
+- One more failure never brings the service back. A range relies on that, and is itself only tested.
 
 **The break**
 - Every listed failure has a break, at the first stage of the main chain that it stops. Half of a
@@ -116,6 +150,8 @@ highlighted, is only tested.
   name (case, spacing, invisible characters and dashes) is only tested.
 
 **The file**
+- The only file that's read is the design that you named, apart from what saving needs. That it's
+  satellite.json if you named none is only tested.
 - Only saving writes a file, and nothing is saved unless the file was missing or held a valid design
   when it was opened. A save goes to your file, or to a new one beside it that replaces nothing.
 - A save only succeeds if its write did. If you changed anything, the program saves once more as it
@@ -128,11 +164,17 @@ highlighted, is only tested.
 - After each edit, the whole design has one spelling for each part, and is shallow enough to save.
 
 ## What's only tested
+- The arithmetic of the total, the shares and "if it fails", against exact sums over every
+  combination in small designs, and a second method in designs of 300 blocks.
+- That moving blocks changes none of those, or whether they're given. They're worked out from a
+  sorted copy of the drawing.
+- That designs of real size are within the limit, and the order of the table of parts.
 - Reading the names and odds that you type, and rounding odds for display.
 - The keys, moving the selection, and all that's on the screen.
 - That a saved design reads back the same, and is printed if it can't be saved.
 - That a closed window or a signal leaves time for the last save.
 - Saving through crashes, power cuts and a failing disk, and never over another program's change.
 
-With 300 blocks an edit takes under a tenth of a second, and with 1,000 under a second. That's for a
+With 300 blocks an edit takes about a tenth of a second at most, unless the total is near its limit,
+and with 1,000 under a second. That's for a
 few levels of supplies. If each of 1,000 blocks powers the next, every key takes seconds.

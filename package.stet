@@ -3,6 +3,6 @@ stet 55 sha384:26ddffcae810c9e652173bd82c143449b901fbec22662ef3d37be99e9c436ea6b
 // All that this program may access. If its code needs more, stet check says what to add.
 limits src/main.stet
   // FILE.unsaved-N may be in any folder, and a limit can't name a file beside an argument. The
-  // claims in main.stet and storage.stet say which files are written.
+  // claims in main.stet and storage.stet say which files are read and written.
   may edit anything
   only src/storage, test/run may use files
