@@ -1,8 +1,12 @@
 # Notes
 
 ## Open questions
-- **What follows a total whose range has ends that read the same?** Here it's the count of missing
-  estimates, as in `3.54% (1 part has no estimate)`, and not "1 in 28.2". The shares stay `?`.
+- **Should `d` pass over the name of an erased part that left no trace?** A part that I typed and
+  erased, and never gave odds or a circle, isn't in the file, so a copy can take its name. To
+  remember it, `x` would have to change. An erased copy is remembered, even if it has neither.
+- **If a supply is copied along with a part that it powers, which one powers the copy?** Here it's
+  the original supply, since the copy has "the same supplies". That never flatters the spare, and
+  `C` and `c` move it.
 
 ## Rules that must always hold
 1. Every single failure and every pair that ends the service is listed, and nothing else is.
@@ -21,6 +25,8 @@
 12. Moving blocks never changes the total or a part's figures, or whether they're given. Nor does
     the machine's speed.
 13. The only file that's read is my design, apart from what saving needs.
+14. Copying never changes the odds or the supplies of a part that I already had.
+15. Copying never makes it likelier that the service is lost.
 
 ## Other rules
 - Names that differ only in case, spacing, invisible characters or the kind of dash are the same
@@ -40,6 +46,7 @@
   Within each kind they go by exact spelling, with capitals first, and an odd dash isn't a hyphen.
 - A total above zero never reads as 0%. Below the least odds that a pair can have, it reads as
   `<0.0000000000000000000001%`, and so does "if it fails".
+- A range whose ends read the same is shown as `3.54% (1 part has no estimate)`, with no "1 in".
 - A share that's exactly halfway between two tenths rounds up. If the total is zero, each is 0.0%.
 - Parts whose shares read the same are printed in the order of the list of parts.
 - Only the parts in that list count as having no estimate, so an erased one makes no range.
@@ -48,6 +55,12 @@
 - A selected failure is scrolled to the first stopped block that no spare makes up for. Left and
   Right go to the other stopped blocks, and any other key goes back to that one.
 - A spare for one member of a two-of-three group backs up that member. It isn't a fourth member.
+- A part that's drawn several times in the selection has one copy, which is drawn as many times. A
+  part that's also drawn outside the selection is copied like any other.
+- A copy's number is passed over if any part or supply has that name, in any spelling. The ending
+  that's replaced is exactly a space, `#` and the digits 0 to 9, so `Rx#2` gives `Rx#2 #2`.
+- The copy of a group of plain spares is one more branch of that group, and is still a group. So it
+  nests one level deeper than a spare from `p` would.
 - Erasing a whole branch removes it, and leaves no bare wire. The group needs as many branches as
   before, or all that are left if that's fewer. A group with one branch left becomes that branch.
 - An erased part keeps its odds and supplies, in the file too, and has them again if it's redrawn.
