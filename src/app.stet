@@ -259,8 +259,8 @@ fn App.apply_answer(edit self, question: Question) {
     :after => @draw_answer((drawing, name) => drawing.add_after(name))
     :before => @draw_answer((drawing, name) => drawing.add_before(name))
     :substitute => @draw_answer((drawing, name) => drawing.substitute(name))
-    :spare => @draw_answer((drawing, name) => drawing.add_spare(name))
-    :branch => @draw_answer((drawing, name) => drawing.add_branch(name))
+    :spare => @draw_answer((drawing, name) => drawing.add_spare([:block(name)]))
+    :branch => @draw_answer((drawing, name) => drawing.add_branch([:block(name)]))
     :second_of_three => @ask(:third_of_three(@named_part()))
     :third_of_three(second) => {
       third = @answered_part(question) else fail BadAnswer { reason: no_name }

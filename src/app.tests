@@ -7,6 +7,6 @@ test "an edit that forgets to resolve a name can't make a second part" {
   stray = Text(each("rx", "B "))
   expect tasks.isolated(() => {
     var state = App.new(Design { chain: drawn("Rx") })
-    state.redraw(drawing => drawing.add_spare(stray))
+    state.redraw(drawing => drawing.add_spare([:block(stray)]))
   }) fails tasks.StopReport { .. }
 }

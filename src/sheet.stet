@@ -56,10 +56,10 @@ spec fn hides_nothing(now: [Stage], was: [Stage]) -> Bool {
 }
 
 // A spare never ends the service, and saves nothing from a failure that stops the spare too.
-spec fn is_only_a_spare(now: [Stage], was: [Stage], spare: Name) -> Bool {
+spec fn is_only_a_spare(now: [Stage], was: [Stage], spare: [Stage]) -> Bool {
   every parts: Parts, a: Name, b: Name {
     is_no_safer(was, now, parts, a, b)
-      and (carries([:block(spare)], parts, a, b) or is_no_safer(now, was, parts, a, b))
+      and (carries(spare, parts, a, b) or is_no_safer(now, was, parts, a, b))
   }
 }
 
@@ -137,19 +137,19 @@ pub fn Sheet.substitute(edit self, name: Name) {
   @replace([:block(name)])
 }
 
-// Draws a spare beside the selection. If that's a group of plain spares already, or a whole branch
-// of one, the new spare joins that group.
-pub fn Sheet.add_spare(edit self, name: Name) {
+// Draws a spare branch beside the selection, and selects all of it. If the selection is a group of
+// plain spares already, or a whole branch of one, the new spare joins that group.
+pub fn Sheet.add_spare(edit self, spare: Chain) {
   claim fails == (old @root).is_empty()
   claim if succeeds {
-    is_regrouped(@root, old @root, old @selected, 1, [(old self).stages(), [:block(name)]])
+    is_regrouped(@root, old @root, old @selected, 1, [(old self).stages(), spare])
       or ((old self).nearest_group() is some((place, group))
         and group.needed == 1
         and (place == old @selected or (old @selected).is_whole_chain(old @root))
-        and is_regrouped(@root, old @root, place, 1, group.branches + [[:block(name)]]))
+        and is_regrouped(@root, old @root, place, 1, group.branches + [spare]))
   }
 
-  claim is_only_a_spare(@root, old @root, name)
+  claim is_only_a_spare(@root, old @root, spare)
 
   if @root.is_empty() { fail Refusal.nothing_drawn }
   joins = match @stages() {
@@ -158,12 +158,13 @@ pub fn Sheet.add_spare(edit self, name: Name) {
       @selected.is_whole_chain(@root) and @nearest_group() is some((_, outer)) and outer.needed == 1
   }
 
-  if joins { return @add_branch(name) }
+  if joins { return @add_branch(spare) }
 
   // allow(slow-guard): it looks at one group, once for each edit.
-  paired = Group { needed: 1, branches: [copy @stages(), [:block(name)]] }
-  prove is_only_a_spare([:group(paired)], @stages(), name)
+  paired = Group { needed: 1, branches: [copy @stages(), spare] }
+  prove is_only_a_spare([:group(paired)], @stages(), spare)
   @replace_by_group(paired, 1)
+  @selected.end = spare.size
 }
 
 // Makes the selection the first of three branches, of which two must survive.
@@ -203,25 +204,24 @@ pub fn Sheet.nearest_group(self) -> (Selection, Group)? {
   (outer, group_at(chain_at(@root, outer.path), outer.start))
 }
 
-// Adds a branch to the nearest group, which needs as many as it did.
-pub fn Sheet.add_branch(edit self, name: Name) {
+// Adds a branch to the nearest group, which needs as many as it did, and selects all of the branch.
+pub fn Sheet.add_branch(edit self, spare: Chain) {
   claim if (old self).nearest_group() is some((place, group)) {
-    succeeds
-      and is_regrouped(@root, old @root, place, group.needed, group.branches + [[:block(name)]])
+    succeeds and is_regrouped(@root, old @root, place, group.needed, group.branches + [spare])
   } else {
     fails
   }
 
-  claim is_only_a_spare(@root, old @root, name)
+  claim is_only_a_spare(@root, old @root, spare)
 
   (place, group) = @nearest_group() else fail Refusal.not_in_group
   @selected = place
-  added: Chain = [:block(name)]
 
   // allow(slow-guard): it looks at one group, once for each edit.
-  larger = Group { ..group, branches: group.branches + [added] }
-  prove is_only_a_spare([:group(larger)], [:group(group)], name)
+  larger = Group { ..group, branches: group.branches + [spare] }
+  prove is_only_a_spare([:group(larger)], [:group(group)], spare)
   @replace_by_group(larger, group.branches.size)
+  @selected.end = spare.size
 }
 
 // Changes how many of the nearest group's branches must survive.

@@ -4,7 +4,8 @@ import ./report
 import ./risk { Risk }
 import ./shape { Shape }
 
-// h, j, k and l are the arrows, and their capitals move what's selected. New blocks are X and Y.
+// h, j, k and l are the arrows, and their capitals move what's selected. New blocks are X and Y,
+// and P draws a longer spare.
 fn Sheet.press(edit self, key: Char) {
   match key {
     'h' => @selected = @selected.moved(@root, :left)
@@ -20,9 +21,10 @@ fn Sheet.press(edit self, key: Char) {
     's' => @add_after("X")
     'S' => @add_before("X")
     'n' => @substitute("X")
-    'p' => @add_spare("X")
+    'p' => @add_spare(drawn("X"))
+    'P' => @add_spare(drawn("X (Y | Z)"))
     'g' => @make_two_of_three("X", "Y")
-    'b' => @add_branch("X")
+    'b' => @add_branch(drawn("X"))
     '+' => @change_needed(1)
     '-' => @change_needed(-1)
     else => @erase()
@@ -52,6 +54,11 @@ test "a spare goes beside whatever is selected" {
   expect after("(A B | C)", "p") == "((A | X) B | C): X"
   expect after("(A | B)", each("p", "wp")) == "(A | B | X): X"
   expect after("", "p") fails Refusal.nothing_drawn
+}
+
+test "a spare can be a whole chain, and all of it is then selected" {
+  expect after("A B", "P") == "(A | X (Y | Z)) B: X (Y | Z)"
+  expect after("(A | B)", each("P", "wP")) == "(A | B | X (Y | Z)): X (Y | Z)"
 }
 
 test "a spare for one of three voters isn't a fourth voter" {
@@ -100,7 +107,7 @@ test "moving blocks never changes the report" (seed: u64) {
 
 test "something is always selected, and a refusal changes nothing" (seed: u64) {
   var rng = random.new(seed), sheet = sheet_of(random_chain(edit rng, 1))
-  keys = "hjkl]wHJKLsSnpgb+-xxx".char_list()
+  keys = "hjkl]wHJKLsSnpPgb+-xxx".char_list()
   for _ in 0..40 {
     before = copy sheet
     sheet.press(keys[rng.below(keys.size)]) catch _ { expect sheet == before }
