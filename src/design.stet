@@ -118,7 +118,7 @@ pub fn Design.parts_in_use(self) -> List<Name> {
     .sorted_by(name => unicode.name_key(with_plain_hyphens(name)))
 }
 
-fn Design.known_names(self) -> Set<Name> {
+pub fn Design.known_names(self) -> Set<Name> {
   claim every name: Name { result.has(name) == @knows(name) }
 
   var names = Set.of(diagram.block_names(@chain))
