@@ -40,6 +40,7 @@ and type `c` `Bus` Enter: Bus is a single failure. Press Tab to see it break the
 | `[` `]` `w` | select more: to the left, to the right, or the branch and then its group |
 | `s` `S` | draw a block in series, after or before |
 | `p` | draw a spare in parallel with the selection |
+| `d` | copy the selection as its own spare |
 | `g` | put the selection in a group where two of three must survive |
 | `b` `+` `-` | add a branch to the group, or change how many must survive |
 | `c` `C` | circle the selection with a power supply, or remove its circles |
@@ -53,6 +54,10 @@ and type `c` `Bus` Enter: Bus is a single failure. Press Tab to see it break the
 A supply has no block, so give it odds or a supply of its own in the list of parts, with `o` and
 `c`. That list also shows what happens when any one part fails. To draw a cross-strap, repeat a part
 in each branch that uses it.
+
+`d` puts a copy where `p` would put a spare. The copy is more hardware, so Rx gives a new part,
+`Rx #2`, or the lowest higher number that's free. It starts with Rx's odds and **on the same
+supplies**. All of the copy is selected, so press `C` and then `c` to move it to another supply.
 
 In the report, `?` marks a failure with no estimate. A pair with just one reads as `≤4%`, since it
 can't be likelier than that member.

@@ -1,4 +1,5 @@
 // The state of the interface, and what the user can do to it. It knows nothing about the screen.
+import ./copying
 import ./design { Design }
 import ./diagram { Name }
 import ./odds
@@ -197,6 +198,14 @@ pub fn App.shift(edit self, direction: Direction) {
   spec was = @study.design
   @redraw(drawing => drawing.shift(direction))
   proof report.alike_drawings_have_one_report(@study.design.chain, was.chain, was.parts)
+}
+
+pub fn App.copy_selection(edit self) {
+  (changed, spare) = copying.with_copy(@study.design, @selected) catch refusal {
+    return @tell(refusal.message)
+  }
+
+  @commit(changed, spare)
 }
 
 // The parts whose blocks are selected, each once.

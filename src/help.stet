@@ -2,12 +2,13 @@
 import extra/term_ui as ui
 import extra/tui { Style }
 
-const keys: List<(Text, Text)> = [
+pub const keys: List<(Text, Text)> = [
   ("arrows, hjkl", "go from block to block"),
   ("[  ]", "also select the stage to the left, or right"),
   ("w", "widen the selection to its branch, then its group"),
   ("s  S", "draw a block in series, after or before"),
   ("p", "draw a spare in parallel with the selection"),
+  ("d", "copy the selection as its own spare"),
   ("g", "put it in a group of three, where two must survive"),
   ("b", "add a branch to the group"),
   ("+  -", "change how many of the group's branches must survive"),

@@ -350,3 +350,26 @@ test "a file that spells a name with two kinds of dash is refused, with the odd 
   expect main() == 1 and Log.lines.any(line => line.contains("U+2013"))
   expect io.list_names(".") == ["relay.json"] and io.read_text("relay.json") == twice
 }
+
+test "a copy that's moved to another supply is saved, and --report agrees with the screen" {
+  run_as_written()
+  Stdin.after(1s, "sRx\ro4%\rsAmp\ro8%\rwcBus A\r\t\t\x1b[Ao1%\r\x1b")
+  Stdin.after(2s, "dCcBus B\r\t\t\x1b[Bo1%\rq")
+  expect main() == 0 and saved_drawing() == "(Rx Amp | Rx #2 Amp #2)"
+
+  Stdout.out.clear()
+  Env.arguments = ["--report"]
+  expect main() == 0
+  expect (Stdout.out.utf8() else "").lines()[..2] == [
+    "Odds of losing the service: 1.58% (1 in 63.4)",
+    "What would end the service: 0 single failures, 9 pairs",
+  ]
+}
+
+test "d on an empty drawing makes no file" {
+  run_as_written()
+  Stdin.after(1s, "d")
+  Stdin.after(2s, "q")
+  expect main() == 0 and Stdout.out.contains("Draw a block first, with s.")
+  expect not io.exists("satellite.json")
+}

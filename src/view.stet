@@ -198,6 +198,7 @@ fn drawing_keys(edit state: App) {
   if ui.is_pressed(:char('s')) { state.ask(:after) }
   if ui.is_pressed(:char('S')) { state.ask(:before) }
   if ui.is_pressed(:char('p')) { state.ask(:spare) }
+  if ui.is_pressed(:char('d')) { state.copy_selection() }
   if ui.is_pressed(:char('g')) { state.ask(:second_of_three) }
   if ui.is_pressed(:char('b')) { state.ask(:branch) }
   if ui.is_pressed(:char('n')) { state.ask(:substitute) }

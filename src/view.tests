@@ -4,6 +4,7 @@ import extra/tui { Frame }
 import ./design { Design }
 import ./diagram { Group }
 import ./notation { circled, drawn, tangled_chain, written }
+import ./odds { Odds }
 import ./risk
 
 const down = "\x1b[B"
@@ -72,6 +73,7 @@ test drawing_after {
   "SX\r"     => "2(A X B C | D | E)"
   "nX\r"     => "2(A X C | D | E)"
   "pX\r"     => "2(A (B | X) C | D | E)"
+  "d"        => "2(A (B | B #2) C | D | E)"
   "bX\r"     => "2(A B C | D | E | X)"
   "gX\rY\r"  => "2(A 2(B | X | Y) C | D | E)"
   "r\x15X\r" => "2(A X C | D | E)"
@@ -198,6 +200,7 @@ test "u goes back through every kind of change, and U forward again" {
     "o2%\r",
     "cP\r",
     "r\x15H\r",
+    "d",
     "C",
     "x",
   ]
@@ -241,6 +244,22 @@ test "groups can't be nested deeper than a file can hold" {
   expect tester.press("gB\rC\r").text().contains("nested that deeply")
   current = tester.state.study.design
   expect Design.from_json(current.to_json()) == current
+}
+
+test "nor by a copy, which then leaves no new part behind" {
+  var chain = drawn("A C")
+  for _ in 0..127 {
+    chain = [:group(Group { needed: 1, branches: [chain, drawn("B")] })]
+  }
+
+  var tester = Tester(Design { chain })
+  before = copy tester.state.selected
+  expect tester.press(each("pX\r", "d")).text().contains("nested that deeply")
+  expect tester.state.selected == before
+
+  // The outermost group has room for one more block, but not for a copy of itself.
+  expect tester.press("w".repeat(128) + "d").text().contains("nested that deeply")
+  expect tester.state.revision == 0 and tester.state.study.design == Design { chain }
 }
 
 test "circling both spares makes their supply a single failure" {
@@ -407,6 +426,8 @@ test "the help fits a small terminal, and takes the keys while it's open" {
   var tester = Tester(design.example())
   screen = tester.press("?x").text()
   expect screen.contains("two must survive") and screen.contains("fail together")
+  expect screen.contains("copy the selection") and screen.contains("Keys (Esc closes this)")
+  for (_, meaning) in help.keys { expect screen.contains(meaning) }
   expect not tester.press("q").text().contains("fail together") and not tester.session.has_quit()
   expect tester.state.revision == 0
 }
@@ -417,7 +438,7 @@ test "any keys, on a screen of any size, leave a design that saves and a report 
   var rng = random.new(seed)
   var tester = Tester(if rng.below(2) == 0 { design.example() } else { Design {} })
   tester.session.resize((1 + rng.below(100), 1 + rng.below(30)))
-  keys = "hjkl[]wHJKL+-xxCuU\t\t\x1b".char_list()
+  keys = "hjkl[]wHJKL+-dxxCuU\t\t\x1b".char_list()
   questions = "sSpgbncor".char_list()
   answers: List<Text> = [
     "A",
@@ -544,4 +565,98 @@ test "a design that's too tangled has no figures, and all else works" {
   tester.press("\x1b[H")
   expect tester.screen().contains("Service ends if Amp fails.")
   expect tester.screen().contains("Total if it fails: ?")
+}
+
+fn Tester.selection(self) -> Text { written(@state.selected.stages(@state.study.design.chain)) }
+
+fn Tester.part(self, name: Name) -> parts.Part { @state.study.design.parts[name] }
+
+test "a copy of the antenna is its spare, and is one change to undo" {
+  var tester = Tester(design.example())
+  expect tester.press("d").text().contains("3 single failures, 11 pairs")
+  expect tester.drawing().starts_with("(Antenna | Antenna #2) (Rx A")
+  expect tester.part("Antenna #2") == parts.Part { odds: 0.001 }
+  expect tester.state.study.findings[13].cells(14)
+    == ["14", "pair", "0.0001%", "1 in 1,000,000", "Antenna + Antenna #2"]
+  expect tester.shows_total("4.06% (1 in 24.6)")
+  copied = copy tester.state.study.design
+  tester.press("u")
+  expect tester.state.study.design.to_json() == design.example().to_json()
+  expect tester.shows_total("4.16% (1 in 24.1)")
+  tester.press("U")
+  expect tester.state.study.design == copied and tester.selection() == "Antenna #2"
+}
+
+const string_on_bus_a = "sRx\ro4%\rsAmp\ro8%\rwcBus A\r\t\t\x1b[Ao1%\r\x1b"
+
+test "a copy of a string has its odds and its supply" {
+  var tester = after_typing(string_on_bus_a)
+  expect tester.shows_total("12.6% (1 in 8)")
+  tester.press("d")
+  expect tester.drawing() == "(Rx Amp | Rx #2 Amp #2)" and tester.selection() == "Rx #2 Amp #2"
+  expect tester.part("Rx #2") == parts.Part { odds: 0.04, supplies: ["Bus A"] }
+  expect tester.part("Amp #2") == parts.Part { odds: 0.08, supplies: ["Bus A"] }
+  expect tester.failures() == "Bus A Amp+Amp #2 Amp+Rx #2 Amp #2+Rx Rx+Rx #2"
+  expect tester.shows_total("2.35% (1 in 42.5)")
+}
+
+test "the copy can go straight to another supply, and the originals stay on theirs" {
+  var tester = after_typing(string_on_bus_a)
+  tester.press("dCcBus B\r\t\t{down}o1%\r")
+  for name in ["Rx", "Amp"] {
+    expect tester.part(name).supplies == ["Bus A"]
+      and tester.part("{name} #2").supplies == ["Bus B"]
+  }
+
+  expect tester.screen().contains("0 single failures, 9 pairs")
+  expect tester.shows_total("1.58% (1 in 63.4)")
+}
+
+test "copies join one group, and an erased one keeps its number" {
+  var tester = after_typing("sAmp\ro10%\rdd")
+  expect tester.drawing() == "(Amp | Amp #2 | Amp #3)" and tester.failures() == ""
+  expect tester.shows_total("0.1% (1 in 1,000)")
+  tester.press("xkd")
+  expect tester.drawing() == "(Amp | Amp #2 | Amp #4)"
+  expect after_typing("sAmp\rdxd").drawing() == "(Amp | Amp #3)"
+}
+
+test "a copy backs up one of three voters, or their whole group" {
+  var tester = after_typing("sX\rgY\rZ\rwo10%\rhd")
+  expect tester.drawing() == "2((X | X #2) | Y | Z)" and tester.failures() == "Y+Z"
+  expect tester.shows_total("1.18% (1 in 84.7)")
+  tester.press("uwd")
+  expect tester.drawing() == "(2(X | Y | Z) | 2(X #2 | Y #2 | Z #2))" and tester.failures() == ""
+  expect tester.shows_total("0.0784% (1 in 1,276)")
+}
+
+test "an empty drawing has nothing to copy, and a copy makes up no odds" {
+  var tester = after_typing("d")
+  expect tester.screen().contains("Draw a block first, with s.") and tester.state.revision == 0
+  tester.press("sRx\rd")
+  expect tester.shows_total("0% to 100% (2 parts have no estimate)")
+  tester.press("o5%\r")
+  expect tester.part("Rx #2").odds == Odds(0.05) and not tester.state.study.design.parts.has("Rx")
+  expect tester.shows_total("0% to 5% (1 part has no estimate)")
+}
+
+test "a part that's drawn twice in the selection has one copy" {
+  var tester = Tester(Design { chain: drawn("(A Clock | B Clock)") })
+  tester.press("wwd")
+  expect tester.drawing() == "(A Clock | B Clock | (A #2 Clock #2 | B #2 Clock #2))"
+  expect tester.failures() == "Clock+Clock #2"
+}
+
+test "numbers go by the list of parts, and not by the drawing" {
+  expect after_typing("sRx #2\rsRx\rsRx #10\rwd").selection() == "Rx #5 Rx #3 Rx #4"
+}
+
+test "a copy is on its original's supply, though that's copied too" {
+  expect after_typing("sPSU\rsRx\rcPSU\rwd").part("Rx #2").supplies == ["PSU"]
+}
+
+test "d does nothing in the report, the list of parts or the help" {
+  var tester = Tester(design.example())
+  tester.press(each("\td", "\t\td", "?d"))
+  expect tester.state.revision == 0 and tester.state.notice.is_empty()
 }
