@@ -22,6 +22,12 @@ pub spec fn reached_by(root: [Stage], path: [Turn]) -> [Stage] {
   reached_by(branch, path[1..])
 }
 
+pub proof fn paths_join(root: [Stage], first: [Turn], rest: [Turn]) {
+  claim reached_by(root, first + rest) == reached_by(reached_by(root, first), rest)
+
+  if first is [turn, ..] { paths_join(reached_by(root, [turn]), first[1..], rest) }
+}
+
 pub fn chain_at(root: [Stage], path: [Turn]) -> [Stage] {
   claim result == reached_by(root, path)
 

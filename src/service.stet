@@ -60,3 +60,10 @@ pub spec fn survives_all(stage: Stage, parts: Parts, failed: Set<Name>) -> Bool 
 pub spec fn carries_despite(chain: [Stage], parts: Parts, failed: Set<Name>) -> Bool {
   chain.all(stage => survives_all(stage, parts, failed))
 }
+
+// Whether `a` carries on through any failures that `b` does, whatever the supplies are.
+pub spec fn outlasts(a: [Stage], b: [Stage]) -> Bool {
+  every parts: Parts, failed: Set<Name> {
+    if carries_despite(b, parts, failed) { carries_despite(a, parts, failed) }
+  }
+}

@@ -2,7 +2,7 @@
 import ./diagram { Chain, Group, Name, Stage }
 import ./parts { Parts }
 import ./selection { Direction, Selection, Turn, chain_at, group_at, reached_by }
-import ./service { carries, fail_alike, is_no_safer }
+import ./service { carries, fail_alike, is_no_safer, outlasts }
 
 pub data Sheet { root: Chain, selected: Selection }
 
@@ -76,6 +76,7 @@ fn with_chain(root: [Stage], path: [Turn], take chain: Chain) -> Chain {
   claim if fail_alike(chain, reached_by(root, path)) { fail_alike(result, root) }
   claim is_redrawn(result, root, path, chain) and reached_by(result, path) == chain
   claim passes_on(result, root, chain, reached_by(root, path))
+  claim if outlasts(chain, reached_by(root, path)) { outlasts(result, root) }
 
   [turn, ..] = path else return chain
   group = group_at(root, turn.stage)
@@ -90,6 +91,9 @@ fn Sheet.replace(edit self, stages: [Stage]) {
   claim is_replaced(@root, old @root, old @selected, stages)
   claim @selected == Selection { ..old @selected, end: @selected.end }
   claim if (old self).stages() returns gone { passes_on(@root, old @root, stages, gone) }
+  claim if (old self).stages() returns gone and outlasts(stages, gone) {
+    outlasts(@root, old @root)
+  }
 
   chain = chain_at(@root, @selected.path)
   spliced = chain[..@selected.start] + stages + chain[@selected.end..]
@@ -100,13 +104,28 @@ fn Sheet.replace(edit self, stages: [Stage]) {
 // Puts a group in place of the selection, and selects the start of one of its branches.
 fn Sheet.replace_by_group(edit self, take group: Group, branch: Size) {
   claim is_regrouped(@root, old @root, old @selected, group.needed, group.branches)
+  claim @selected.start == 0
+    and if group.branches.get(branch) is some(entered) {
+      reached_by(@root, @selected.path) == entered
+    }
+
   claim if (old self).stages() returns gone { passes_on(@root, old @root, [:group(group)], gone) }
+  claim if (old self).stages() returns gone and outlasts([:group(group)], gone) {
+    outlasts(@root, old @root)
+  }
 
   @replace([:group(group)])
+  proof selection.paths_join(@root, @selected.path, [Turn { stage: @selected.start, branch }])
   @selected = Selection.of_stage(@selected.path + [Turn { stage: @selected.start, branch }], 0)
 }
 
 pub fn Sheet.stages(self) -> [Stage] { @selected.stages(@root) }
+
+spec fn Sheet.selects_all_of(self, branch: [Stage]) -> Bool {
+  reached_by(@root, @selected.path) == branch
+    and @selected.start == 0
+    and @selected.end == branch.size
+}
 
 pub fn Sheet.add_after(edit self, name: Name) {
   claim is_replaced(@root, old @root, Selection { ..old @selected, start: old @selected.end }, [
@@ -149,7 +168,8 @@ pub fn Sheet.add_spare(edit self, spare: Chain) {
         and is_regrouped(@root, old @root, place, 1, group.branches + [spare]))
   }
 
-  claim is_only_a_spare(@root, old @root, spare)
+  claim is_only_a_spare(@root, old @root, spare) and outlasts(@root, old @root)
+  claim if succeeds { @selects_all_of(spare) }
 
   if @root.is_empty() { fail Refusal.nothing_drawn }
   joins = match @stages() {
@@ -212,7 +232,8 @@ pub fn Sheet.add_branch(edit self, spare: Chain) {
     fails
   }
 
-  claim is_only_a_spare(@root, old @root, spare)
+  claim is_only_a_spare(@root, old @root, spare) and outlasts(@root, old @root)
+  claim if succeeds { @selects_all_of(spare) }
 
   (place, group) = @nearest_group() else fail Refusal.not_in_group
   @selected = place
