@@ -201,6 +201,9 @@ pub fn App.shift(edit self, direction: Direction) {
 }
 
 pub fn App.copy_selection(edit self) {
+  claim copying.keeps_parts(@study.design.parts, old @study.design)
+  claim copying.is_as_safe(@study.design, old @study.design)
+
   (changed, spare) = copying.with_copy(@study.design, @selected) catch refusal {
     return @tell(refusal.message)
   }

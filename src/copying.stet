@@ -1,16 +1,92 @@
 // Copies what's selected as its own spare, made of new parts that are just like the originals.
+part proofs/copying
+
 import ./design { Design, key_of }
 import ./diagram { Chain, Group, Name, Stage }
-import ./parts { Part }
+import ./parts { Part, Parts, odds_of, relies_on, supplies_of }
 import ./selection { Selection }
+import ./service { carries_despite, survives_all }
 import ./sheet { Sheet }
 
 // The name of each original's copy. A part that's drawn twice has just one, or the spare would look
 // more independent than the original is.
 type Copies = Map<Name, Name>
 
+// Whether every part that `was` has, even a supply or an erased one, is as it was.
+pub spec fn keeps_parts(now: Parts, was: Design) -> Bool {
+  every name: Name {
+    if was.knows(name) { are_alike(now, name, was.parts, name) }
+  }
+}
+
+spec fn are_alike(ours: Parts, name: Name, theirs: Parts, other: Name) -> Bool {
+  odds_of(ours, name) == odds_of(theirs, other)
+    and supplies_of(ours, name) == supplies_of(theirs, other)
+}
+
+// Whether any failures that end the service in `now` would have ended it in `was`.
+pub spec fn is_as_safe(now: Design, was: Design) -> Bool {
+  every failed: Set<Name> {
+    if carries_despite(was.chain, was.parts, failed) {
+      carries_despite(now.chain, now.parts, failed)
+    }
+  }
+}
+
+// Whether each copy is a part of its own, however names are spelled.
+spec fn are_new(copies: Copies, design: Design) -> Bool {
+  every original, name in copies {
+    (every known: Name {
+      if design.knows(known) { key_of(known) != key_of(name) }
+    })
+      and every other, other_name in copies {
+        other == original or key_of(other_name) != key_of(name)
+      }
+  }
+}
+
+// Whether `now` has the groups of `was`, with each part's copy in place of that part.
+spec fn is_copy(now: [Stage], was: [Stage], copies: Copies) -> Bool {
+  now.size == was.size and every at, stage in was {
+    match stage {
+      :block(original) => now[at] is :block(name) and copies.get(original) == name
+      :group(before) => now[at] is :group(after)
+        and after.needed == before.needed
+        and after.branches.size == before.branches.size
+        and every row, branch in before.branches { is_copy(after.branches[row], branch, copies) }
+    }
+  }
+}
+
+// Whether what's selected in `now` is a copy of `originals`, with all their odds and circles.
+spec fn selects_copy(
+  now: Design,
+  selected: Selection,
+  was: Design,
+  originals: [Stage],
+  copies: Copies,
+) -> Bool {
+  branch = selection.reached_by(now.chain, selected.path)
+  selected.start == 0
+    and selected.end == branch.size
+    and is_copy(branch, originals, copies)
+    and are_new(copies, was)
+    and every original, name in copies { are_alike(now.parts, name, was.parts, original) }
+}
+
 // Returns the design with the copy in it, and where the copy is.
 pub fn with_copy(design: Design, selected: Selection) -> (Design, Selection) {
+  claim fails == design.chain.is_empty()
+  claim if succeeds {
+    any copies: Copies {
+      selects_copy(result.0, result.1, design, selected.stages(design.chain), copies)
+    }
+  }
+
+  claim if succeeds {
+    keeps_parts(result.0.parts, design) and is_as_safe(result.0, design)
+  }
+
   var drawing = Sheet { root: design.chain, selected }
   drawn = Set.of(diagram.block_names(drawing.stages()))
   copies = name_copies(design, design.parts_in_use().filter(name => drawn.has(name)))
@@ -18,11 +94,31 @@ pub fn with_copy(design: Design, selected: Selection) -> (Design, Selection) {
 
   // A copy has an entry even if there's nothing in it, which keeps its number once it's erased.
   var known = copy design.parts
-  for original, name in copies { known[name] = design.parts.get(original) else Part {} }
-  (Design { chain: drawing.root, parts: known }, drawing.selected)
+  for original, name in copies {
+    invariant keeps_parts(known, design)
+    invariant every done, its_copy in copies {
+      if not _rest.has(done) { are_alike(known, its_copy, design.parts, done) }
+    }
+
+    known[name] = design.parts.get(original) else Part {}
+  }
+
+  (changed, spare) = (Design { chain: drawing.root, parts: known }, drawing.selected)
+  prove selects_copy(changed, spare, design, selected.stages(design.chain), copies)
+  prove every failed: Set<Name> {
+    if carries_despite(design.chain, design.parts, failed) {
+      carries_despite(design.chain, changed.parts, failed)
+    }
+  } by {
+    new_parts_stop_nothing(design.chain, changed.parts, design, failed)
+  }
+
+  (changed, spare)
 }
 
 fn copied(chain: [Stage], copies: Copies) -> Chain {
+  claim is_copy(result, chain, copies)
+
   chain.map(stage => match stage {
     :block(name) => Stage.block(copies[name])
     :group(group) => :group(Group {
@@ -34,8 +130,17 @@ fn copied(chain: [Stage], copies: Copies) -> Chain {
 
 // Each copy takes the lowest number that's free, so an earlier original gets a lower one.
 fn name_copies(design: Design, originals: [Name]) -> Copies {
+  claim are_new(result, design)
+
   var taken = Set.of(design.known_names().map(name => key_of(name))), copies = Copies()
   for original in originals {
+    invariant every known: Name {
+      if design.knows(known) { taken.has(key_of(known)) }
+    }
+
+    invariant every _, name in copies { taken.has(key_of(name)) }
+    invariant are_new(copies, design)
+
     stem = without_number(original)
     var number = 2
     while not taken.add(key_of("{stem} #{number}")) { number += 1 }
