@@ -56,8 +56,9 @@ A supply has no block, so give it odds or a supply of its own in the list of par
 in each branch that uses it.
 
 `d` puts a copy where `p` would put a spare. The copy is more hardware, so Rx gives a new part,
-`Rx #2`, or the lowest higher number that's free. It starts with Rx's odds and **on the same
-supplies**. All of the copy is selected, so press `C` and then `c` to move it to another supply.
+`Rx #2`, or the lowest higher number that's free, and `Rx #2` gives `Rx #3`. It starts with its
+original's odds and **on the same supplies**. All of the copy is selected, so press `C` and then `c`
+to move it to another supply.
 
 In the report, `?` marks a failure with no estimate. A pair with just one reads as `≤4%`, since it
 can't be likelier than that member.
@@ -142,6 +143,12 @@ highlighted, is only tested.
 - A block in series never hides a failure, and nor does erasing a branch that its group could spare.
   A spare or a new branch never ends the service, and doesn't save it from a failure that stops the
   new block too.
+- A copy has the same groups as the selection, in the same order and needing as many branches, and
+  all of it is selected. Each part has one copy, however often it's drawn, with that part's odds and
+  supplies, and a name that no other part has in any spelling. Which number it gets, and that it
+  goes where `p` would put a spare, are only tested.
+- Copying changes the odds and supplies of no part that you had. Any failures that end the service
+  afterward, however many, would have ended it before, so its loss is never likelier.
 - Odds and circles go to the parts that you chose, and change nothing else. A circled part stops
   when its supply does. Removing circles changes only the chosen parts' supplies.
 - After a rename the same failures end the service, under the new name. Every part keeps its odds
