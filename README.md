@@ -103,7 +103,7 @@ Once you've left, nothing stops another program from replacing your file.
 
 ## What's proved
 These hold for every drawing, whenever the work finishes. src/service.stet defines "ends the
-service".
+service". A "failure" here is of one part or a pair, unless it says "any number".
 
 **The report**
 - It has every single failure and every pair that ends the service, each once, and nothing else. It
@@ -121,11 +121,11 @@ service".
   are those of the current design. Putting them on the screen or printing them is only tested.
 
 **The total**
-- It's worked out from a decision diagram, whose paths to "ends" are exactly the combinations of
-  failures that end the service, of any size. No path asks about a part twice. Multiplying out those
-  paths' chances, for the total, its range and each part's figures, is only tested.
-- Repeated parts and supplies act there as they do in the report.
-- One more failure never brings the service back. A range relies on that, and is itself only tested.
+- It's worked out from exactly the combinations of failures that end the service, with any number of
+  parts. Repeated parts and supplies fail there as they do in the report.
+- One more failure never brings the service back, after any number of them.
+- The figures themselves are only tested: the total, its range, the shares and "if it fails". That
+  includes counting a part's odds just once when it's drawn in several places or powers several.
 
 **The break**
 - Every listed failure has a break, at the first stage of the main chain that it stops. Half of a
@@ -141,14 +141,16 @@ highlighted, is only tested.
 - Drawing a block, a spare, a group or a branch, changing how many must survive, and erasing each
   make just that change, in that place. None of them changes any part's odds or supplies.
 - A block in series never hides a failure, and nor does erasing a branch that its group could spare.
-  A spare or a new branch never ends the service, and doesn't save it from a failure that stops the
-  new block too.
+- A spare from `p` or a branch from `b` never makes things worse, under any number of failures. Nor
+  does it save the service from a failure that stops the new block too.
 - A copy has the same groups as the selection, in the same order and needing as many branches, and
-  all of it is selected. Each part has one copy, however often it's drawn, with that part's odds and
-  supplies, and a name that no other part has in any spelling. Which number it gets, and that it
-  goes where `p` would put a spare, are only tested.
-- Copying changes the odds and supplies of no part that you had. Any failures that end the service
-  afterward, however many, would have ended it before, so its loss is never likelier.
+  all of it is selected.
+- Each selected part gets one copy, however often it's drawn, with the same odds and circles. The
+  copy is a new part, even of a shared part or of a supply that's drawn as a block. Its name is
+  nowhere else in the design, in any spelling, but which name it gets is only tested.
+- Copying never changes the odds or supplies of a part that you had, and never makes it likelier
+  that the service is lost. It's only tested that the copy goes where `p` would put a spare, and
+  that the rest of the drawing stays as it was.
 - Odds and circles go to the parts that you chose, and change nothing else. A circled part stops
   when its supply does. Removing circles changes only the chosen parts' supplies.
 - After a rename the same failures end the service, under the new name. Every part keeps its odds
@@ -158,17 +160,19 @@ highlighted, is only tested.
 
 **Names**
 - A typed name means the part that already has it, in any spelling, and a rename never makes a
-  second spelling. A file is refused if it spells a name in two ways. Which spellings count as one
-  name (case, spacing, invisible characters and dashes) is only tested.
+  second spelling. A file is refused if it spells a name in two ways.
+- Here and above, which spellings count as one name (case, spacing, invisible characters and dashes)
+  is only tested.
 
 **The file**
 - The only file that's read is the design that you named, apart from what saving needs. That it's
   satellite.json if you named none is only tested.
 - Only saving writes a file, and nothing is saved unless the file was missing or held a valid design
-  when it was opened. A save goes to your file, or to a new one beside it that replaces nothing.
-- A save only succeeds if its write did. If you changed anything, the program saves once more as it
-  exits, whatever it saved before. Just if that fails, it tries to write the current design to a
-  second file, and prints. The second file's name and number, and what's printed, are only tested.
+  when it was opened. A save goes to your file, or to a second file that replaces nothing.
+- A save counts as done only if the write succeeded. If you changed anything, the program saves once
+  more as it exits. It tries a second file, and prints, only when that last save fails.
+- It's only tested that each change is saved as you work, that what's written to your file or
+  printed is your design, and that the second file is beside yours, under the right name.
 
 ## What's checked at run time
 - A group needs between one and all of its branches, and has no empty one.
