@@ -373,3 +373,27 @@ test "d on an empty drawing makes no file" {
   expect main() == 0 and Stdout.out.contains("Draw a block first, with s.")
   expect not io.exists("satellite.json")
 }
+
+// She opens the example, saved as relay.json, and each piece of input comes after its pause.
+fn type_in_example(pieces: [(Duration, Text)]) -> u8 {
+  run_as_written()
+  io.save("relay.json", design.example().to_json())
+  Env.arguments = ["relay.json"]
+  var time = 0s
+  for (pause, piece) in pieces {
+    time += pause
+    Stdin.after(time, piece)
+  }
+
+  main()
+}
+
+fn saved_relay() -> Design { storage.open("relay.json").1 }
+
+test "a Right arrow that arrives in two pieces removes no circle" {
+  (front, rest): (Text, Text) =
+    each(("\x1b", "[C"), ("\x1b[", "C"), ("\x1b", "OC"), ("\x1b", "[1;2C"))
+  pause = each(80ms, 300ms)
+  expect type_in_example([(1s, "lll"), (1s, front), (pause, rest), (1s, "q")]) == 0
+  expect saved_relay() == design.example() and not Stdout.out.contains("2.86%")
+}
