@@ -36,6 +36,8 @@ const time_to_stop = 5s
 
 const save_interval = 250ms
 
+const ui_options = ui.Options { uses_mouse: false, uses_alt: false }
+
 // Nothing else reads or writes a file, and the one that's opened is the design that she named.
 claim never uses files except [storage.open, DesignFile.save, DesignFile.save_beside]
 
@@ -71,9 +73,8 @@ fn autosave(edit state: State) {
 
 // Takes over the terminal, runs the view until it ends, and then puts the terminal back.
 fn run_on_screen(edit state: State) -> ui.Ending {
-  options = ui.Options { uses_mouse: false, uses_alt: false }
   (ending, received) = terminal.full_screen(time_to_stop, screen => with ScreenIo = screen.io() {
-    ui.run(edit state, options, (edit draft, edit provider) => with ui.View = edit provider {
+    ui.run(edit state, ui_options, (edit draft, edit provider) => with ui.View = edit provider {
       view.show(edit draft.app, draft.file.path.display())
       autosave(edit draft)
     })

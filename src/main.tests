@@ -397,3 +397,65 @@ test "a Right arrow that arrives in two pieces removes no circle" {
   expect type_in_example([(1s, "lll"), (1s, front), (pause, rest), (1s, "q")]) == 0
   expect saved_relay() == design.example() and not Stdout.out.contains("2.86%")
 }
+
+// What terminals send for keys that only move about, or that this program doesn't use.
+const harmless_keys: List<Text> = [
+  "[A", "[B", "[C", "[D", "OA", "OB", "OC", "OD", "[H", "OH", "[1;5C", "Od", "OS", "[[C",
+]
+
+// Esc and the rest of a key, cut after each byte whose bit is set in `cuts`.
+fn pieces_of(key: Str, cuts: Int) -> List<Text> {
+  var pieces: List<Text> = ["\x1b"]
+  for at, char in key.char_list() {
+    if (cuts >> at) & 1 == 1 { pieces.push("") }
+    pieces[pieces.size - 1].push_char(char)
+  }
+
+  pieces
+}
+
+// She goes to Gyro 1 and types `first`. A second later the pieces begin, and they take `time` in
+// all. The program freezes for two seconds at `busy_at`, as it does while it waits for a busy file.
+fn app_after(first: Str, pieces: [Text], time: Duration, busy_at: Duration = forever) -> App {
+  run_as_written()
+  Stdin.after(1s, "lll{first}")
+  for at, piece in pieces { Stdin.after(2s + time * at / max(pieces.size - 1, 1), piece) }
+  Stdin.after(9s, "\x03")
+
+  var state = App.new(design.example())
+  _ = terminal.full_screen(time_to_stop, screen => with ScreenIo = screen.io() {
+    ui.run(edit state, ui_options, (edit draft, edit provider) => with ui.View = edit provider {
+      view.show(edit draft, "relay.json")
+      if ui.after("busy", 2s + busy_at) { _ = tasks.sleep(2s) }
+    })
+  })
+
+  state
+}
+
+fn expect_no_harm(state: App) {
+  expect state.revision == 0 and state.answer.is_empty()
+  expect state.selected_parts().size == 1
+}
+
+test "a key that only moves changes nothing, wherever it's split and whatever is open" {
+  set_time_limit(120s)
+  key = each(harmless_keys)
+  pieces = pieces_of(key, each(0..1 << key.size))
+  expect_no_harm(app_after(each("", "\t\t", "?", "s"), pieces, each(160ms, 500ms)))
+}
+
+test "nor does it if the program is too busy to read the pieces as they arrive" {
+  pieces = pieces_of("[C", each(1..4))
+  busy_at = each(20ms, 60ms, 120ms, 260ms, 490ms)
+  expect_no_harm(app_after("", pieces, each(160ms, 500ms), busy_at))
+}
+
+test "a Shift-arrow in pieces does its own job, or none" {
+  key: Text = each("[1;2B", "[1;2C", "[1;2D", "[c", "[d")
+  state = app_after("", pieces_of(key, each(0..1 << key.size)), 500ms)
+  var moved = App.new(design.example())
+  for _ in 0..3 { moved.move(:right) }
+  if key == "[1;2B" { moved.shift(:down) }
+  expect [design.example(), moved.study.design].has(state.study.design) and state.question is none
+}
