@@ -27,6 +27,7 @@
 13. The only file that's read is my design, apart from what saving needs.
 14. Copying never changes the odds or the supplies of a part that I already had.
 15. Copying never makes it likelier that the service is lost.
+16. A plain arrow whose pieces all arrive within half a second never changes my design.
 
 ## Other rules
 - Names that differ only in case, spacing, invisible characters or the kind of dash are the same
@@ -52,6 +53,8 @@
 - Only the parts in that list count as having no estimate, so an erased one makes no range.
 - The program lays the drawing out. Moving a block means changing its place in its chain, or its
   branch's place in its group.
+- Any key that arrives in pieces within half a second, such as Home or a Shift-arrow, does its own
+  job, does nothing or acts as Esc. So if I type Esc, `[` and `H` that fast, it's taken for Home.
 - A selected failure is scrolled to the first stopped block that no spare makes up for. Left and
   Right go to the other stopped blocks, and any other key goes back to that one.
 - A spare for one member of a two-of-three group backs up that member. It isn't a fourth member.

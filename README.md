@@ -51,6 +51,10 @@ and type `c` `Bus` Enter: Bus is a single failure. Press Tab to see it break the
 | Tab, Esc | go to the report and then the list of parts, or back to the drawing |
 | `q` | quit |
 
+A terminal sends an arrow as Esc and a few characters, and a slow link may split them. If the pieces
+all arrive within **half a second**, the arrow moves, does nothing or acts as Esc, and never changes
+your design. Slower pieces can't be told from typing, so Right may then act as `C`.
+
 A supply has no block, so give it odds or a supply of its own in the list of parts, with `o` and
 `c`. That list also shows what happens when any one part fails. To draw a cross-strap, repeat a part
 in each branch that uses it.
@@ -186,7 +190,7 @@ highlighted, is only tested.
   sorted copy of the drawing.
 - That designs of real size are within the limit, and the order of the table of parts.
 - Reading the names and odds that you type, and rounding odds for display.
-- The keys, moving the selection, and all that's on the screen.
+- The keys, even in pieces, moving the selection, and all that's on the screen.
 - That a saved design reads back the same, and is printed if it can't be saved.
 - That a closed window or a signal leaves time for the last save.
 - Saving through crashes, power cuts and a failing disk, and never over another program's change.

@@ -7,6 +7,7 @@ import ./report { Finding }
 import ./risk { Risk }
 import ./selection { Direction, Selection }
 import ./sheet { Refusal, Sheet }
+import ./split_key { KeyFront }
 
 // A design with its results. It can't be changed, so the results are never stale.
 pub type Study {
@@ -70,6 +71,7 @@ pub type App {
   pub part_row: Size = 0,
   // Which of an outage's stopped blocks is kept in view, counting from the break.
   pub spot: Int = 0,
+  pub key_front: KeyFront? = none,
   pub readonly last_supply: Name? = none,
   past: List<Frozen<Version>> = [],
   undone: List<Frozen<Version>> = [],
@@ -111,6 +113,8 @@ pub fn App.extend(edit self, direction: Direction) {
 }
 
 pub fn App.widen(edit self) { @selected = @selected.widened(@study.design.chain) }
+
+pub fn App.select(edit self, take selected: Selection) { @selected = selected }
 
 fn App.tell(edit self, message: Str) { @notice = message }
 

@@ -7,6 +7,7 @@ import extra/tui
 import ./diagram { Group }
 import ./notation { drawn, tangled_chain, written }
 import ./odds { Odds }
+import ./parts
 
 with Env = FakeEnv.new(),
   Fs, Disk, FileInfo, FileControl = FakeDisk.new(),
@@ -415,7 +416,7 @@ fn pieces_of(key: Str, cuts: Int) -> List<Text> {
 }
 
 // She goes to Gyro 1 and types `first`. A second later the pieces begin, and they take `time` in
-// all. The program freezes for two seconds at `busy_at`, as it does while it waits for a busy file.
+// all. From `busy_at` on, the program keeps freezing, as it does while it waits for a busy file.
 fn app_after(first: Str, pieces: [Text], time: Duration, busy_at: Duration = forever) -> App {
   run_as_written()
   Stdin.after(1s, "lll{first}")
@@ -427,6 +428,9 @@ fn app_after(first: Str, pieces: [Text], time: Duration, busy_at: Duration = for
     ui.run(edit state, ui_options, (edit draft, edit provider) => with ui.View = edit provider {
       view.show(edit draft, "relay.json")
       if ui.after("busy", 2s + busy_at) { _ = tasks.sleep(2s) }
+      if 2s + busy_at < ui.elapsed() < 8s and ui.every("retry", save_interval) {
+        _ = tasks.sleep(2s)
+      }
     })
   })
 
@@ -447,7 +451,7 @@ test "a key that only moves changes nothing, wherever it's split and whatever is
 
 test "nor does it if the program is too busy to read the pieces as they arrive" {
   pieces = pieces_of("[C", each(1..4))
-  busy_at = each(20ms, 60ms, 120ms, 260ms, 490ms)
+  busy_at = 20ms * each(1..=30)
   expect_no_harm(app_after("", pieces, each(160ms, 500ms), busy_at))
 }
 
@@ -458,4 +462,22 @@ test "a Shift-arrow in pieces does its own job, or none" {
   for _ in 0..3 { moved.move(:right) }
   if key == "[1;2B" { moved.shift(:down) }
   expect [design.example(), moved.study.design].has(state.study.design) and state.question is none
+}
+
+test "typing that only begins like a key still acts, however soon it follows Esc" {
+  (keys, drawing): (List<Text>, Text) = each(
+    (["\x1b", "x"], "2(Gyro 2 | Gyro 3)"),
+    (["\x1b", "[", "x"], "2(Gyro 2 | Gyro 3)"),
+    (["\x1b", "[", "j", "d"], "(Gyro 2 | Gyro 2 #2)"),
+  )
+  expect written(app_after("\t", keys, 300ms).study.design.chain).contains(drawing)
+}
+
+test "[ selects more, however soon it follows Esc" {
+  expect app_after("h\t", ["\x1b", "["], each(100ms, 1s)).selected_parts() == ["Rx A", "Clock"]
+}
+
+test "pieces that are slower than the limit are typing" {
+  state = app_after("", ["\x1b", "[C"], 600ms)
+  expect parts.supplies_of(state.study.design.parts, "Gyro 1").is_empty()
 }

@@ -11,6 +11,7 @@ import ./picture { Picture, Point }
 import ./prompt
 import ./report
 import ./selection { Direction }
+import ./split_key
 
 table Arrow | direction: Direction | key: Key | letter: Char | capital: Char {
   left      | :left                | :left    | 'h'          | 'H'
@@ -46,6 +47,7 @@ pub fn show(edit state: App, title: Str) {
     false
   })
 
+  split_key.drop_rest(edit state)
   if state.save_problem is some(problem) { ui.label("Not saved: {problem}", style: warning) }
   ui.panel(title, height: :fill, () => drawing(edit state))
   if state.study.risk.headline() is some(total) { ui.text(total, style: figure) }

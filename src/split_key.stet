@@ -1,0 +1,69 @@
+// A terminal sends a key such as Right as several bytes: Esc, `[` and `C`. If a slow link splits
+// them, the terminal library passes on the rest as typing, where `C` removes circles. This drops
+// that rest. Esc acts at once, since it may be a key of its own.
+import extra/term_ui as ui
+import extra/tui { Event, InputParser }
+import ./app { App }
+import ./selection { Selection }
+
+// README.md gives this limit.
+const time_to_arrive = 500ms
+
+// Time to read any pieces that arrived while the program was busy.
+const time_to_catch_up = 20ms
+
+// The bytes that may be the front of a key, when they began, and what was selected then.
+pub type KeyFront { bytes: List<u8>, began: Duration, selected: Selection, is_late: Bool = false }
+
+// Call this before anything else that may take a key.
+pub fn drop_rest(edit state: App) {
+  ui.intercept_keys(event => takes(edit state, event))
+
+  edit front = state.key_front else return
+  if not front.is_late {
+    front.is_late = ui.after("key from {front.began}", time_to_arrive)
+  } else if ui.after("late key", time_to_catch_up) {
+    state.key_front = none
+  }
+}
+
+// Returns whether this event is a later piece of some key, and not typing.
+fn takes(edit state: App, event: Event) -> Bool {
+  earlier = state.key_front.take()
+  piece = bytes_of(event) else return false
+  if piece.starts_with("\x1b") {
+    state.key_front = KeyFront { bytes: piece, began: ui.elapsed(), selected: state.selected }
+    return false
+  }
+
+  var front = earlier else return false
+  front.bytes.extend(piece)
+  if is_whole_key(front.bytes) {
+    state.select(front.selected)
+    return true
+  }
+
+  // Of the bytes in the middle of a key, only `[` is a command. It acts in case it was typed, and
+  // is taken back above if it wasn't.
+  if event is not :key(:char('[' | 'O' | ';' | '0'..='9'), _) { return false }
+  state.key_front = front
+  state.question is not none or event is not :key(:char('['), _)
+}
+
+// The bytes that an event was read from, if they could be a piece of a key.
+fn bytes_of(event: Event) -> List<u8>? {
+  match event {
+    :key(:escape, :plain) => concat(["\x1b"])
+    :key(:char(char), :alt) => concat(["\x1b{char}"])
+    :key(:char(char), :plain) => concat(["{char}"])
+    :unknown(bytes) => bytes
+    else => none
+  }
+}
+
+// Whether these bytes would have been one key, had they come together.
+fn is_whole_key(bytes: [u8]) -> Bool {
+  var parser = InputParser.new(bytes.size)
+  parser.push(bytes)
+  parser.next_without_alt() is some(:key(_, _)) and parser.last_bytes() == bytes
+}
