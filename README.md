@@ -54,6 +54,7 @@ and type `c` `Bus` Enter: Bus is a single failure. Press Tab to see it break the
 A terminal sends an arrow as Esc and a few characters, and a slow link may split them. If the pieces
 all arrive within **half a second**, the arrow moves, does nothing or acts as Esc, and never changes
 your design. Slower pieces can't be told from typing, so Right may then act as `C`.
+Whenever `C` removes a circle, you read `Circles removed. Press u to undo.`
 
 A supply has no block, so give it odds or a supply of its own in the list of parts, with `o` and
 `c`. That list also shows what happens when any one part fails. To draw a cross-strap, repeat a part

@@ -63,7 +63,7 @@ pub type App {
   pub readonly revision: Int = 0,
   pub readonly question: Question? = none,
   pub answer: Text = "",
-  // Why the last key did nothing.
+  // Why the last key did nothing, or a warning about what it did.
   pub notice: Text = "",
   pub save_problem: Text? = none,
   pub shows_help: Bool = false,
@@ -226,7 +226,11 @@ fn App.annotate(edit self, change: fn(edit Design)) {
   @commit(changed, @selected)
 }
 
-pub fn App.uncircle(edit self, names: [Name]) { @annotate(changed => changed.uncircle(names)) }
+pub fn App.uncircle(edit self, names: [Name]) {
+  before = @revision
+  @annotate(changed => changed.uncircle(names))
+  if @revision != before { @tell("Circles removed. Press u to undo.") }
+}
 
 pub fn App.ask_rename(edit self, names: [Name]) {
   [name] = names else return @tell("Select one part to rename.")

@@ -660,3 +660,26 @@ test "d does nothing in the report, the list of parts or the help" {
   tester.press(each("\td", "\t\td", "?d"))
   expect tester.state.revision == 0 and tester.state.notice.is_empty()
 }
+
+const circles_removed = "Circles removed. Press u to undo."
+
+test "C a second after Esc removes a circle and says so, and u brings it back" {
+  var tester = Tester(design.example())
+  tester.press("lll\x1b")
+  for _ in 0..10 {
+    tester.session.advance(100ms)
+    tester.press("")
+  }
+
+  expect tester.press("C").text().contains(circles_removed)
+  expect tester.part("Gyro 1").supplies.is_empty() and tester.shows_total("2.86% (1 in 34.9)")
+  expect not tester.press("u").text().contains(circles_removed)
+  expect tester.shows_total("4.16% (1 in 24.1)")
+}
+
+test "C says so just when it removes a circle, in the drawing or the list of parts" {
+  (keys, removes): (Text, Bool) =
+    each(("C", false), ("wC", true), ("lCC", false), ("\t\tC", false), ("\tC", false))
+  expect example_after(keys).text().contains(circles_removed) == removes
+  expect example_after("\t\t{down.repeat(3)}C").text().contains(circles_removed)
+}
