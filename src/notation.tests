@@ -95,3 +95,24 @@ pub fn tangled_chain() -> Chain {
 
   drawn(stages.join(" "))
 }
+
+// A group of one-block branches, whose first block is on bus number `first_bus + 1`.
+pub data Bank { needed: Int, size: Size, first_bus: Size = 0 }
+
+// Groups in series, with blocks A1, A2 and so on at 2%, on a dozen buses that are taken in turn.
+pub fn on_buses(banks: [Bank], has_battery: Bool = false) -> (Chain, Parts) {
+  var chain = Chain(), known = Parts()
+  for at, bank in banks {
+    letters = "{Char(u8('A' + at % 26))}".repeat(1 + at / 26)
+    names = List.filled_by(bank.size, block => "{letters}{block + 1}")
+    chain.append(drawn("{bank.needed}({names.join(" | ")})"))
+    for block, name in names {
+      known[name] = Part { odds: 0.02, supplies: ["Bus {(bank.first_bus + block) % 12 + 1}"] }
+    }
+  }
+
+  bus = if has_battery { Part { odds: 0.004, supplies: ["Battery"] } } else { Part { odds: 0.005 } }
+  for number in 1..=12 { known["Bus {number}"] = bus }
+  if has_battery { known["Battery"] = Part { odds: 0.001 } }
+  (chain, known)
+}

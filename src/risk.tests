@@ -1,7 +1,7 @@
 import random
 import ./design { Design }
 import ./model
-import ./notation { drawn, random_chain, random_parts }
+import ./notation { Bank, drawn, on_buses, random_chain, random_parts }
 import ./parts { Part }
 
 fn rated(notation: Str, estimates: [(Name, Odds)]) -> Design {
@@ -245,4 +245,29 @@ test "30 cross-strapped stages on two buses" {
 
   expect straps.total() == "3.73% (1 in 26.8)"
   expect straps.part("Bus A") == "18.1% 70.5%" and straps.part("RxA0") == "1.2% 5.9%"
+}
+
+fn banks(count: Size, needed: Int, size: Size, has_battery: Bool = false) -> Design {
+  (chain, parts) = on_buses(List.filled(count, Bank { needed, size }), has_battery)
+  Design { chain, parts }
+}
+
+test "eight groups of 9 of 12 on a dozen buses" {
+  eight = banks(8, 9, 12)
+  expect eight.total() == "0.127% (1 in 790)"
+  expect eight.part("Bus 1") == "5.9% 1.62%" and eight.part("A1") == "3.2% 0.326%"
+}
+
+fn total_of_banks(count: Size, needed: Int, size: Size, has_battery: Bool) -> Text {
+  banks(count, needed, size, has_battery).total()
+}
+
+test total_of_banks {
+  7, 9, 12, false   => "0.111% (1 in 900)"
+  9, 9, 12, false   => "0.142% (1 in 704)"
+  7, 12, 16, false  => "0.0729% (1 in 1,372)"
+  6, 18, 24, false  => "0.0112% (1 in 8,892)"
+  3, 75, 100, false => "0.00256% (1 in 39,131)"
+  4, 48, 60, true   => "0.13% (1 in 770)"
+  5, 48, 60, true   => "0.136% (1 in 737)"
 }
