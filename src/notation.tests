@@ -116,3 +116,20 @@ pub fn on_buses(banks: [Bank], has_battery: Bool = false) -> (Chain, Parts) {
   if has_battery { known["Battery"] = Part { odds: 0.001 } }
   (chain, known)
 }
+
+// Up to 300 blocks, in groups that each need at least three quarters of their branches. The groups
+// may be alike or not, and each may start at the first bus or where the one before left off.
+pub fn random_banks(edit rng: random.Rng) -> List<Bank> {
+  (are_alike, goes_on) = (rng.below(2) == 0, rng.below(2) == 0)
+  (largest, most_blocks) = ([12, 24, 60, 150, 300][rng.below(5)], 300 - 100 * rng.below(2))
+  var banks = List<Bank>(), blocks = 0, size = 0
+  while most_blocks - blocks >= 2 {
+    if size == 0 or not are_alike { size = 2 + rng.below(largest - 1) }
+    size = min(size, most_blocks - blocks)
+    spares = if rng.below(8) == 0 { rng.below(size / 4 + 1) } else { size / 4 }
+    banks.push(Bank { needed: size - spares, size, first_bus: if goes_on { blocks } else { 0 } })
+    blocks += size
+  }
+
+  banks
+}

@@ -271,3 +271,15 @@ test total_of_banks {
   4, 48, 60, true   => "0.13% (1 in 770)"
   5, 48, 60, true   => "0.136% (1 in 737)"
 }
+
+test "any voting groups on a dozen buses get the right total, and each part's figures" (seed: u64) {
+  set_time_limit(120s)
+  var rng = random.new(seed)
+  (groups, has_battery) = (notation.random_banks(edit rng), rng.below(2) == 0)
+  (chain, parts) = on_buses(groups, has_battery)
+  drawing = Design { chain, parts }
+  :worked_out(known) = drawing.risk() else panic("it's too tangled: {groups}")
+  total = known.total.low.value() / 1e24
+  expect (total - model.total_on_buses(groups, has_battery)).abs() < 1e-13 + total * 1e-9
+  expect drawing.parts_in_use().all(name => known.by_part[name].share is not none)
+}
