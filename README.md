@@ -82,7 +82,8 @@ While any part in that list has no estimate, the total and "if it fails" are ran
 parts never failing to all of them failing, and every share is `?`.
 
 ### The limit
-The program gives up after **3,000,000 steps**, which take about a third of a second. The total then
+The program has two orders in which to go through the parts, and gives up after **3,000,000 steps**
+in one and **1,500,000** in the other, which together take under half a second. The total then
 reads "too tangled to work out", each part's two figures are `?`, and all else still works. The steps
 are counted and not timed. They depend on the connections, the groups and the supplies, and on the
 names, which break ties. They don't depend on the odds, the order of the drawing or the machine.
@@ -90,8 +91,18 @@ names, which break ties. They don't depend on the odds, the order of the drawing
 Steps go up with the number of repeated parts and supplies that have to be kept in mind at once.
 - Designs of 300 blocks, with cross-straps, voting groups and each part on any of a dozen buses,
   took from 30,000 to about a million steps in trials, and most took under 300,000.
-- About 70 stages of three spares, each picked at random from the same 100 parts, reach the limit.
-- So does size alone: a chain of some 5,000 blocks, or of some 400 in which each powers the next.
+- Up to 300 blocks get all their figures if they're in groups in series that each need at least three
+  quarters of their one-block branches, on a dozen buses taken in turn, with or without a battery
+  behind those. The costliest that was found takes just under a million steps.
+
+These stay too tangled:
+- Several wide groups on a dozen buses that need fewer of their branches, such as seven groups of 12
+  of 24, or three of 67 of 100. Six groups of 6 of 12 do get their figures.
+- Wide groups on more buses, such as eight of 18 of 24 on 24 buses.
+- A ring of shared amplifiers on a dozen buses, where each channel can use any of three, and 50 of 60
+  channels are needed. With 30 of 36, it depends on the names.
+- About 70 stages of three spares, each picked at random from the same 100 parts.
+- Size alone: a chain of some 7,000 blocks, or of some 400 in which each powers the next.
 
 ## If it says "Not saved"
 Either the file can't be written, or another program has changed it. You can go on drawing. However
@@ -189,13 +200,13 @@ highlighted, is only tested.
   combination in small designs, and a second method in designs of 300 blocks.
 - That moving blocks changes none of those, or whether they're given. They're worked out from a
   sorted copy of the drawing.
-- That designs of real size are within the limit, and the order of the table of parts.
+- That the designs above are within the limit, and the order of the table of parts.
 - Reading the names and odds that you type, and rounding odds for display.
 - The keys, even in pieces, moving the selection, and all that's on the screen.
 - That a saved design reads back the same, and is printed if it can't be saved.
 - That a closed window or a signal leaves time for the last save.
 - Saving through crashes, power cuts and a failing disk, and never over another program's change.
 
-With 300 blocks an edit takes about a tenth of a second at most, unless the total is near its limit,
-and with 1,000 under a second. That's for a
-few levels of supplies. If each of 1,000 blocks powers the next, every key takes seconds.
+With 300 blocks an edit takes about a tenth of a second at most, unless the total is near its limit
+or needs both orders, and with 1,000 under a second. That's for a few levels of supplies. If each
+of 1,000 blocks powers the next, every key takes seconds.

@@ -54,7 +54,10 @@ pub fn total_on_buses(banks: [Bank], has_battery: Bool) -> F64 {
   var lost = 0.0
   for dead in 0..1 << 12 {
     var chance = 1.0, works = 1.0
-    for number in 0..12 { chance *= if (dead >> number) & 1 == 1 { bus } else { 1.0 - bus } }
+    for number in 0..12 {
+      chance *= if (dead >> number) & 1 == 1 { bus } else { 1.0 - bus }
+    }
+
     for bank in banks {
       var live = 0
       for block in 0..bank.size { live += 1 - ((dead >> ((bank.first_bus + block) % 12)) & 1) }

@@ -2,13 +2,16 @@
 import random
 import ./decisions { Decisions }
 import ./design
-import ./notation { circled, drawn, random_chain, random_parts }
+import ./notation { Bank, circled, drawn, on_buses, random_banks, random_chain, random_parts }
+
+fn expect_first_try_within(steps_left: Int, drawing: Shape, known: Parts) {
+  var allowed = Budget { steps_left }
+  order = methods_for(drawing, known)[0].order(drawing, known, edit allowed)
+  _ = Decisions.of(drawing, known, order, edit allowed)
+}
 
 fn expect_to_be_easy(notation: Str, circles: [(Name, Name)] = []) {
-  (drawing, known) = (Shape.of(drawn(notation)), circled(circles))
-  var allowed = Budget { steps_left: budget.max_steps / 10 }
-  order = parts_in_order(drawing, known, edit allowed)
-  _ = Decisions.of(drawing, known, order, edit allowed)
+  expect_first_try_within(budget.max_steps / 10, Shape.of(drawn(notation)), circled(circles))
 }
 
 // Names whose alphabetical order says nothing about the drawing.
@@ -41,6 +44,23 @@ test "large voting groups on a dozen buses" {
 test "the order has just the parts that the drawing relies on" (seed: u64) {
   var rng = random.new(seed), allowed = Budget {}
   drawing = design.Design { chain: random_chain(edit rng), parts: random_parts(edit rng) }
-  expect parts_in_order(Shape.of(drawing.chain), drawing.parts, edit allowed).sorted()
+  expect each(Method.all).order(Shape.of(drawing.chain), drawing.parts, edit allowed).sorted()
     == drawing.parts_in_use().sorted()
+}
+
+// A million steps take about a tenth of a second.
+fn expect_to_be_quick(banks: [Bank]) {
+  (chain, known) = on_buses(banks, has_battery: true)
+  expect_first_try_within(1_000_000, Shape.of(chain), known)
+}
+
+test "voting groups on a dozen buses are worked out at the first try" (seed: u64) {
+  set_time_limit(120s)
+  var rng = random.new(seed)
+  expect_to_be_quick(random_banks(edit rng))
+}
+
+test "so are the costliest that were found" {
+  sizes: List<Size> = each([144, 144, 12], [96, 96, 96, 12], [12, 288], [300])
+  expect_to_be_quick(sizes.map(size => Bank { needed: size - size / 4, size }))
 }

@@ -43,9 +43,13 @@ pub fn Risk.of(chain: [Stage], parts: Parts) -> Risk {
 
 // Returns none if the drawing is too tangled.
 fn questions_about(drawing: Shape, parts: Parts) -> Decisions? {
-  var budget = Budget {}
-  order = ordering.parts_in_order(drawing, parts, edit budget) catch _ { return none }
-  Decisions.of(drawing, parts, order, edit budget) catch _ { return none }
+  for method in ordering.methods_for(drawing, parts) {
+    var budget = Budget { steps_left: method.max_steps }
+    order = method.order(drawing, parts, edit budget) catch _ { continue }
+    return Decisions.of(drawing, parts, order, edit budget) catch _ { continue }
+  }
+
+  none
 }
 
 fn figures(questions: Decisions, parts: Parts) -> Figures {

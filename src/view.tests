@@ -683,3 +683,13 @@ test "C says so just when it removes a circle, in the drawing or the list of par
   expect example_after(keys).text().contains(circles_removed) == removes
   expect example_after("\t\t{down.repeat(3)}C").text().contains(circles_removed)
 }
+
+test "eight wide voting groups have their figures, and keep them when one needs fewer" {
+  (chain, known) = notation.on_buses(List.filled(8, notation.Bank { needed: 9, size: 12 }))
+  var tester = Tester(Design { chain, parts: known })
+  expect tester.shows_total("0.127% (1 in 790)")
+  expect tester.rows().any(row => row.contains("A1 2% 3.2%"))
+  expect tester.press("\t\t").text().contains("Total if it fails: 0.326%")
+  tester.press("\x1b")
+  expect not tester.press("-").text().contains("too tangled") and tester.state.revision == 1
+}

@@ -105,6 +105,29 @@ for kinds in [[kind] for kind in KINDS] + [KINDS]:
             parts[name] = {"odds": rng.randint(1, 50) / 1000, "supplies": [rng.choice(BUSES)]}
     check(stages, parts)
 
+
+def voters(*groups):
+    """Prints groups of so many needed and so many blocks, on the buses in turn."""
+    stages, parts = [], {bus: {"odds": 0.005} for bus in BUSES}
+    for letter, (needed, size) in zip("ABCDEFGH", groups):
+        stages.append((needed, [[f"{letter}{at}"] for at in range(size)]))
+        for at in range(size):
+            parts[f"{letter}{at}"] = {"odds": 0.02, "supplies": [BUSES[at % 12]]}
+    lines = report(stages, parts)
+    assert lines == report(stages, parts)
+    return lines
+
+
+lines = voters(*[(9, 12)] * 8)
+assert lines[0] == "Odds of losing the service: 0.127% (1 in 790)", lines[0]
+rows = [line.split() for line in lines]
+assert ["5.9%", "0.5%", "1.62%", "Bus", "1"] in rows and ["3.2%", "2%", "0.326%", "A1"] in rows
+assert "% (1 in " in voters((108, 144), (108, 144), (9, 12))[0]
+
+# README.md says which side of the limit these are on.
+assert voters(*[(6, 12)] * 6)[0] != TANGLED
+assert voters(*[(12, 24)] * 7)[0] == voters(*[(67, 100)] * 3)[0] == TANGLED
+
 # Find a stage of a growing tangle that takes it over the limit. No order changes either side.
 tangle = [(1, [[f"P{part}"] for part in rng.sample(range(100), 3)]) for _ in range(200)]
 within, over = 1, len(tangle)
