@@ -693,3 +693,19 @@ test "eight wide voting groups have their figures, and keep them when one needs 
   tester.press("\x1b")
   expect not tester.press("-").text().contains("too tangled") and tester.state.revision == 1
 }
+
+const clock_is_shared = "Clock is shared, but its copy is a separate part."
+
+test "copying one receiver's string says that Clock is shared, and n shares it again" {
+  var tester = Tester(design.example())
+  tester.press("lwd")
+  expect tester.rows().has(clock_is_shared) and tester.shows_total("3.61% (1 in 27.7)")
+  tester.session.advance(1m)
+  expect tester.rows().has(clock_is_shared)
+  expect not tester.press("k").text().contains("is shared")
+  tester.press("jl")
+  expect tester.selection() == "Clock #2"
+  tester.press("nClock\r")
+  expect tester.failures().starts_with("Gyro PSU Amp+Spare amp Clock Gyro 1")
+  expect tester.shows_total("3.98% (1 in 25.1)")
+}
