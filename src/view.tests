@@ -6,6 +6,7 @@ import ./diagram { Group }
 import ./notation { circled, drawn, tangled_chain, written }
 import ./odds { Odds }
 import ./risk
+import ./sheet
 
 const down = "\x1b[B"
 const right = "\x1b[C"
@@ -708,4 +709,28 @@ test "copying one receiver's string says that Clock is shared, and n shares it a
   tester.press("nClock\r")
   expect tester.failures().starts_with("Gyro PSU Amp+Spare amp Clock Gyro 1")
   expect tester.shows_total("3.98% (1 in 25.1)")
+}
+
+test "a copy warns of just the parts that are used for more than the selected blocks" (seed: u64) {
+  var rng = random.new(seed)
+  before = Design { chain: notation.random_chain(edit rng), parts: notation.random_parts(edit rng) }
+  var tester = Tester(before)
+  for _ in 0..rng.below(8) { tester.press("{"hjkl[]w".char_list()[rng.below(7)]}") }
+
+  // Whatever is still drawn once X takes the selection's place is drawn outside it.
+  var rest = sheet.Sheet { root: before.chain, selected: tester.state.selected }
+  rest.substitute("X")
+  (listed, selected) = (before.parts_in_use(), tester.selection())
+  supplies = listed.flat_map(name => parts.supplies_of(before.parts, name))
+  shared = listed.filter(name => {
+    selected.contains(name) and (written(rest.root).contains(name) or supplies.has(name))
+  })
+
+  tester.press("d")
+  expect tester.state.notice == match shared {
+    [] => ""
+    [name] => "{name} is shared, but its copy is a separate part."
+    else =>
+      "{shared[0]} and {shared.size - 1} more are shared, but their copies are separate parts."
+  }
 }
