@@ -1,12 +1,7 @@
 # Notes
 
 ## Open questions
-- **Should `d` pass over the name of an erased part that left no trace?** A part that I typed and
-  erased, and never gave odds or a circle, isn't in the file, so a copy can take its name. To
-  remember it, `x` would have to change. An erased copy is remembered, even if it has neither.
-- **If a supply is copied along with a part that it powers, which one powers the copy?** Here it's
-  the original supply, since the copy has "the same supplies". That never flatters the spare, and
-  `C` and `c` move it.
+None.
 
 ## Rules that must always hold
 1. Every single failure and every pair that ends the service is listed, and nothing else is.
@@ -62,6 +57,11 @@
   part that's also drawn outside the selection is copied like any other.
 - A copy's number is passed over if any part or supply has that name, in any spelling. The ending
   that's replaced is exactly a space, `#` and the digits 0 to 9, so `Rx#2` gives `Rx#2 #2`.
+- A copy may take the name of an erased part that never had odds or a circle, since that left no
+  trace. An erased copy is remembered, even if it has neither.
+- A copy stays on its original's supply, even if that supply was copied too.
+- A copied supply counts as shared even if all that it powers was selected, but not if that's all
+  erased. A warning that doesn't fit the screen's width wraps, to three rows at most.
 - The copy of a group of plain spares is one more branch of that group, and is still a group. So it
   nests one level deeper than a spare from `p` would.
 - Erasing a whole branch removes it, and leaves no bare wire. The group needs as many branches as

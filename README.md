@@ -65,6 +65,12 @@ in each branch that uses it.
 original's odds and **on the same supplies**. All of the copy is selected, so press `C` and then `c`
 to move it to another supply.
 
+**Every selected block is copied as a new part,** even one that's shared. If it's also drawn outside
+the selection, or powers a part in the list, you read `Clock is shared, but its copy is a separate
+part.` until your next key. Supplies that are drawn as blocks are copied as new parts too, even where
+there's no warning: copy Bus A and Bus B in parallel in front of Rx, and Rx #2 is on two new buses.
+To share the original again, go to its copy, such as Clock #2, press `n` and answer Clock.
+
 In the report, `?` marks a failure with no estimate. A pair with just one reads as `≤4%`, since it
 can't be likelier than that member.
 
@@ -203,6 +209,7 @@ highlighted, is only tested.
 - That the designs above are within the limit, and the order of the table of parts.
 - Reading the names and odds that you type, and rounding odds for display.
 - The keys, even in pieces, moving the selection, and all that's on the screen.
+- Which copies get a warning that a part is shared.
 - That a saved design reads back the same, and is printed if it can't be saved.
 - That a closed window or a signal leaves time for the last save.
 - Saving through crashes, power cuts and a failing disk, and never over another program's change.

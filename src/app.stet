@@ -212,7 +212,15 @@ pub fn App.copy_selection(edit self) {
     return @tell(refusal.message)
   }
 
+  (shared, before) = (copying.shared_parts(@study.design, @selected), @revision)
   @commit(changed, spare)
+  if @revision != before and sharing_warning(shared) is some(warning) { @tell(warning) }
+}
+
+fn sharing_warning(shared: [Name]) -> Text? {
+  first = try shared.first()
+  if shared.size == 1 { return "{first} is shared, but its copy is a separate part." }
+  "{first} and {shared.size - 1} more are shared, but their copies are separate parts."
 }
 
 // The parts whose blocks are selected, each once.

@@ -116,6 +116,19 @@ pub fn with_copy(design: Design, selected: Selection) -> (Design, Selection) {
   (changed, spare)
 }
 
+// The selected parts that are also drawn outside the selection, or power a part that's in use, in
+// the order of the list of parts. A copy of one of these may look more independent than it is.
+pub fn shared_parts(design: Design, selected: Selection) -> List<Name> {
+  inside = diagram.block_names(selected.stages(design.chain))
+  var blocks_outside = Map<Name, Int>()
+  for name in diagram.block_names(design.chain) { blocks_outside.increment(name) }
+  for name in inside { blocks_outside[name] -= 1 }
+
+  (listed, chosen) = (design.parts_in_use(), Set.of(inside))
+  supplies = Set.of(listed.flat_map(name => supplies_of(design.parts, name)))
+  listed.filter(name => chosen.has(name) and (blocks_outside[name] > 0 or supplies.has(name)))
+}
+
 fn copied(chain: [Stage], copies: Copies) -> Chain {
   claim is_copy(result, chain, copies)
 

@@ -83,7 +83,14 @@ fn key_summary() -> Text {
 }
 
 fn status_line(state: App) {
-  if not state.notice.is_empty() { return ui.label(state.notice, style: warning) }
+  if not state.notice.is_empty() {
+    // It wraps, or a long name would push the warning about it off the screen.
+    return ui.column(
+      height: :at_most(description_rows),
+      () => ui.text(state.notice, style: warning),
+    )
+  }
+
   if ui.has_focus("report") { return ui.label(report_note(state)) }
   if ui.has_focus("parts") and state.chosen_part() is some(name) {
     return ui.row(gap: 2, () => {

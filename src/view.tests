@@ -734,3 +734,37 @@ test "a copy warns of just the parts that are used for more than the selected bl
       "{shared[0]} and {shared.size - 1} more are shared, but their copies are separate parts."
   }
 }
+
+test "there's no warning if every Clock is selected, or for the antenna" {
+  var tester = Tester(design.example())
+  tester.press(each("lwwd", "d"))
+  expect tester.state.revision == 1 and tester.state.notice.is_empty()
+}
+
+test "a warning about several parts names the first in the list of parts" {
+  chain = drawn(each("Bus Rx Clock (Clock | Amp)", "Clock Rx Bus (Clock | Amp)"))
+  var tester = Tester(Design { chain, parts: circled([("Rx", "Bus")]) })
+  tester.press("]]d")
+  expect tester.rows().has("Bus and 1 more are shared, but their copies are separate parts.")
+  expect tester.part("Rx #2").supplies == ["Bus"]
+}
+
+test "a supply that powers only an erased part isn't shared" {
+  expect after_typing("sBus\rsRx\rcBus\rxd").state.notice.is_empty()
+}
+
+test "a warning about a long name can be read in full" {
+  name = "Travelling wave tube amplifier, second stage"
+  rows = after_typing("s{name}\rsRx\rp{name}\rd").rows()
+  expect rows.join(" ").contains("{name} is shared, but its copy is a separate part.")
+}
+
+test "a copy of a shared part that's refused says why, and gives no warning" {
+  var chain = drawn("A A")
+  for _ in 0..127 {
+    chain = [:group(Group { needed: 1, branches: [chain, drawn("B")] })]
+  }
+
+  var tester = Tester(Design { chain })
+  expect tester.press("d").text().contains("nested that deeply")
+}
