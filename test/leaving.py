@@ -5,6 +5,7 @@ Only this shows a terminal that has really closed, real signals, and package.ste
 """
 import os
 import pty
+import resource
 import select
 import signal
 import subprocess
@@ -15,6 +16,7 @@ from pathlib import Path
 PROGRAM = os.environ["PROGRAM"]
 THEIRS = '{"chain":[{"block":"Rx A"},{"block":"Amp"}]}'
 LEAVE_SCREEN = b"\x1b[?1049l"
+ENDING_SIGNALS = (signal.SIGHUP, signal.SIGINT, signal.SIGQUIT, signal.SIGTERM)
 
 
 class Window:
@@ -22,8 +24,9 @@ class Window:
         self.pid, self.terminal = pty.fork()
         if self.pid == 0:
             termios.tcsetwinsize(0, (24, 80))
-            for number in (signal.SIGHUP, signal.SIGINT, signal.SIGTERM):
+            for number in ENDING_SIGNALS:
                 signal.signal(number, signal.SIG_DFL)
+            resource.setrlimit(resource.RLIMIT_CORE, (0, 0))
             os.execv(PROGRAM, [PROGRAM, *arguments])
 
     def wait_for(self, word):
@@ -68,6 +71,10 @@ def quit_and_terminate(window):
     quit_and_signal(window, b"q", signal.SIGTERM)
 
 
+def quit_and_sigquit(window):
+    quit_and_signal(window, b"q", signal.SIGQUIT)
+
+
 def interrupt_twice(window):
     quit_and_signal(window, b"\x03", signal.SIGINT)
 
@@ -106,7 +113,7 @@ def check(leave, arguments):
 os.mkdir("here")
 os.mkdir("elsewhere")
 os.chdir("here")
-races = (quit_and_close, quit_and_terminate, interrupt_twice, keep_hanging_up)
+races = (quit_and_close, quit_and_terminate, quit_and_sigquit, interrupt_twice, keep_hanging_up)
 for leave in (quit, close, terminate, *races):
     for arguments in ([], ["relay.json"], [os.path.abspath("../elsewhere/relay.json")]):
         check(leave, arguments)
