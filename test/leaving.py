@@ -34,6 +34,7 @@ class Window:
         while word not in shown:
             assert select.select([self.terminal], [], [], 20)[0], shown
             shown += os.read(self.terminal, 65536)
+        return shown
 
     def exit_code(self):
         return os.waitstatus_to_exitcode(os.waitpid(self.pid, 0)[1])
@@ -117,3 +118,45 @@ races = (quit_and_close, quit_and_terminate, quit_and_sigquit, interrupt_twice, 
 for leave in (quit, close, terminate, *races):
     for arguments in ([], ["relay.json"], [os.path.abspath("../elsewhere/relay.json")]):
         check(leave, arguments)
+
+
+def check_signal_storm(number, keys):
+    """Sends a signal again and again, from the end of the screen to the end of the program."""
+    file, second = Path("storm.json"), Path("storm.json.unsaved-1")
+    file.unlink(missing_ok=True)
+    window = Window([str(file)])
+    window.wait_for(b"example")
+    os.write(window.terminal, b"e")
+    deadline = time.monotonic() + 20
+    while not file.exists():
+        assert time.monotonic() < deadline
+        time.sleep(0.01)
+    theirs = file.read_text() + "\n"
+    file.write_text(theirs)
+
+    os.write(window.terminal, b"d")
+    window.wait_for(b"saved:")
+    if keys:
+        os.write(window.terminal, keys)
+    else:
+        os.kill(window.pid, number)
+    shown = window.wait_for(LEAVE_SCREEN)
+    try:
+        while True:
+            assert time.monotonic() < deadline
+            os.kill(window.pid, number)
+            if select.select([window.terminal], [], [], 0.0002)[0]:
+                shown += os.read(window.terminal, 65536)
+    except OSError:  # The terminal closes when the program ends.
+        assert window.exit_code() in (1, -number)
+
+    assert file.read_text() == theirs
+    assert second.exists(), f"{number.name} left no {second}"
+    assert "Antenna #2" in second.read_text()
+    assert second.read_bytes().replace(b"\n", b"\r\n") in shown, f"{number.name} cut the print"
+    second.unlink()
+
+
+for number in ENDING_SIGNALS:
+    for keys in (b"q", b"\x03", b""):
+        check_signal_storm(number, keys)
