@@ -76,6 +76,7 @@ None.
 - A session that changed anything saves once more as it ends. So does one whose changes were all
   undone. If that fails, the design goes to a second file and is printed, and the exit code is 1,
   unless a signal ended the session.
-- A signal that comes during that last save is ignored. A second file's number is passed over if
-  anything has its name, even a broken link, or if another window is slowly writing it.
+- SIGINT, SIGQUIT, SIGTERM and SIGHUP end a session with that last save, and are ignored during it.
+- A second file's number is passed over if anything has its name, even a broken link, or if another
+  window is slowly writing it.
 - An edit is refused if it would nest groups more than 127 deep, which a file can't hold.

@@ -112,14 +112,15 @@ These stay too tangled:
 
 ## If it says "Not saved"
 Either the file can't be written, or another program has changed it. You can go on drawing. However
-you leave, by `q`, Ctrl-C, closing the window or a termination signal, it tries once more. If that
+you leave, by `q`, Ctrl-C, closing the window, SIGTERM or SIGQUIT, it tries once more. If that
 fails, look beside your file: the design for relay.json is in **relay.json.unsaved-1**, or the
 lowest higher number that was free. Open it like any design. It's also printed, with that name.
 
 Changes since the last good save can still be lost:
 - if the second file can't be written either, as on a full disk or in a read-only folder. They're
   then only printed, so leave by `q` and copy them from the terminal.
-- in a crash or a power cut, by `kill -9`, or if saving takes over five seconds after a signal.
+- in a crash or a power cut, by `kill -9` or another fatal signal such as SIGUSR1, or if saving takes
+  over five seconds after a signal.
 
 Once you've left, nothing stops another program from replacing your file.
 

@@ -160,5 +160,5 @@ fn main() -> u8 {
   if options.report { return print_report(file, saved) }
 
   // These still end the screen, which catches them itself, but they can't cut the last save short.
-  sockets.ignore_signals([:int, :term, :hup], () => edit_design(file, saved))
+  sockets.ignore_signals([:int, :quit, :term, :hup], () => edit_design(file, saved))
 }

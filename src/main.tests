@@ -298,6 +298,7 @@ table Exit | keys: Str | signal: unix.SignalKind? {
   ctrl_c   | "\x03"    | none
   hangup   | ""        | :hup
   term     | ""        | :term
+  sigquit  | ""        | :quit
 }
 
 // What another program does to relay.json. `theirs` is what that leaves in it.
