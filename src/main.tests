@@ -1,4 +1,5 @@
 // These tests run the real main on a fake terminal. Time is simulated, so waiting takes no time.
+import file_details
 import sockets { FakeSignals }
 import system { FakeDisk, FakeEnv, FakeLog, FakeStdin, FakeStdout }
 import tasks
@@ -481,4 +482,25 @@ test "[ selects more, however soon it follows Esc" {
 test "pieces that are slower than the limit are typing" {
   state = app_after("", ["\x1b", "[C"], 600ms)
   expect parts.supplies_of(state.study.design.parts, "Gyro 1").is_empty()
+}
+
+fn mode_of(path: Path) -> Int {
+  (file_details.metadata(path, true) else panic("it exists")).mode & 0o777
+}
+
+test "a second file is hers alone, and her own file keeps its mode" {
+  (mode, meddling) = (each(0o600, 0o644, 0o666), each(Meddling.nothing, :replaced))
+  _ = edit_relay("pRx B\rq", () => {
+    meddling.happen()
+    file_details.chmod("relay.json", mode)
+  })
+
+  expect mode_of("relay.json") == mode
+  if meddling.stops_saving { expect mode_of("relay.json.unsaved-1") == 0o600 }
+}
+
+test "a new design's file has the usual mode" {
+  run_as_written()
+  Stdin.after(1s, "sA\rq")
+  expect main() == 0 and mode_of("satellite.json") == 0o644
 }

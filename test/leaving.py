@@ -105,12 +105,14 @@ def check(leave, arguments):
 
     assert file.read_text() == THEIRS and first.is_symlink() and not first.exists()
     assert second.exists(), f"{leave.__name__} left no {second}"
+    assert (file.stat().st_mode & 0o777, second.stat().st_mode & 0o777) == (0o644, 0o600)
     report = subprocess.run([PROGRAM, second, "--report"], check=True, capture_output=True).stdout
     assert report.splitlines()[4:6] == [b"1  pair  ?     no estimate  Rx A + Rx B", b""], report
     first.unlink()
     second.unlink()
 
 
+os.umask(0o022)
 os.mkdir("here")
 os.mkdir("elsewhere")
 os.chdir("here")
