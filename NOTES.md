@@ -23,6 +23,7 @@ None.
 14. Copying never changes the odds or the supplies of a part that I already had.
 15. Copying never makes it likelier that the service is lost.
 16. A plain arrow whose pieces all arrive within half a second never changes my design.
+17. No other user can read a second file.
 
 ## Other rules
 - Names that differ only in case, spacing, invisible characters or the kind of dash are the same

@@ -114,7 +114,9 @@ These stay too tangled:
 Either the file can't be written, or another program has changed it. You can go on drawing. However
 you leave, by `q`, Ctrl-C, closing the window, SIGTERM or SIGQUIT, it tries once more. If that
 fails, look beside your file: the design for relay.json is in **relay.json.unsaved-1**, or the
-lowest higher number that was free. Open it like any design. It's also printed, with that name.
+lowest higher number that was free. Open it like any design. It's also printed, with that name. Only
+you can read it (mode 600), whatever your own file's mode is, unless the disk ignores modes, as FAT
+does.
 
 Changes since the last good save can still be lost:
 - if the second file can't be written either, as on a full disk or in a read-only folder. They're
@@ -191,7 +193,8 @@ highlighted, is only tested.
 - The only file that's read is the design that you named, apart from what saving needs. That it's
   satellite.json if you named none is only tested.
 - Only saving writes a file, and nothing is saved unless the file was missing or held a valid design
-  when it was opened. A save goes to your file, or to a second file that replaces nothing.
+  when it was opened. A save goes to your file, or to a second file that replaces nothing
+  and is written only by the library's save for private files. Its mode is only tested.
 - A save counts as done only if the write succeeded. If you changed anything, the program saves once
   more as it exits. It tries a second file, and prints, only when that last save fails.
 - It's only tested that each change is saved as you work, that what's written to your file or

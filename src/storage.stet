@@ -70,21 +70,23 @@ fn DesignFile.is_ours(self, bytes: [u8]) -> Bool {
 
 // Saves `text` in a new file beside this one, under the lowest free number, and returns its path.
 pub fn DesignFile.save_beside(self, text: Str) -> Path {
-  // io.save_new never replaces anything.
-  claim never uses files except [io.save_new]
-  claim before io.save_new(path, _, _) {
+  // io.save_new_private never replaces anything, and nobody else can read what it writes.
+  claim never uses files except [io.save_new_private]
+  claim before io.save_new_private(path, _, _) {
     any number: Int { identical(path, @unsaved_path(number)) }
   }
 
   claim if succeeds {
-    any io.save_new(path, bytes, _) returned _ { identical(path, result) and bytes == text.bytes }
+    any io.save_new_private(path, bytes, _) returned _ {
+      identical(path, result) and bytes == text.bytes
+    }
   }
 
   var number = 0
   loop {
     number += 1
     path = @unsaved_path(number)
-    io.save_new(path, text, wait: 500ms) catch e {
+    io.save_new_private(path, text, wait: 500ms) catch e {
       // A name that's busy is being taken by another window.
       if e.reason is :exists | :busy { continue }
       fail Problem { message: "{e}" }
