@@ -53,8 +53,8 @@ and type `c` `Bus` Enter: Bus is a single failure. Press Tab to see it break the
 
 A terminal sends an arrow as Esc and a few characters, and a slow link may split them. If the pieces
 all arrive within **half a second**, the arrow moves, does nothing or acts as Esc, and never changes
-your design. Slower pieces can't be told from typing, so Right may then act as `C`.
-Whenever `C` removes a circle, you read `Circles removed. Press u to undo.`
+your design. Slower pieces can't be told from typing, so Right may then act as `C`. Whenever `C`
+removes a circle, you read `Circles removed. Press u to undo.`
 
 A supply has no block, so give it odds or a supply of its own in the list of parts, with `o` and
 `c`. That list also shows what happens when any one part fails. To draw a cross-strap, repeat a part
@@ -67,9 +67,9 @@ to move it to another supply.
 
 **Every selected block is copied as a new part,** even one that's shared. If it's also drawn outside
 the selection, or powers a part in the list, you read `Clock is shared, but its copy is a separate
-part.` until your next key. Supplies that are drawn as blocks are copied as new parts too, even where
-there's no warning: copy Bus A and Bus B in parallel in front of Rx, and Rx #2 is on two new buses.
-To share the original again, go to its copy, such as Clock #2, press `n` and answer Clock.
+part.` until your next key. Supplies that are drawn as blocks are copied as new parts too, even
+where there's no warning: copy Bus A and Bus B in parallel in front of Rx, and Rx #2 is on two new
+buses. To share the original again, go to its copy, such as Clock #2, press `n` and answer Clock.
 
 In the report, `?` marks a failure with no estimate. A pair with just one reads as `≤4%`, since it
 can't be likelier than that member.
@@ -89,17 +89,17 @@ parts never failing to all of them failing, and every share is `?`.
 
 ### The limit
 The program has two orders in which to go through the parts, and gives up after **3,000,000 steps**
-in one and **1,500,000** in the other, which together take under half a second. The total then
-reads "too tangled to work out", each part's two figures are `?`, and all else still works. The steps
-are counted and not timed. They depend on the connections, the groups and the supplies, and on the
+in one and **1,500,000** in the other, which together take under half a second. The total then reads
+"too tangled to work out", each part's two figures are `?`, and all else still works. The steps are
+counted and not timed. They depend on the connections, the groups and the supplies, and on the
 names, which break ties. They don't depend on the odds, the order of the drawing or the machine.
 
 Steps go up with the number of repeated parts and supplies that have to be kept in mind at once.
 - Designs of 300 blocks, with cross-straps, voting groups and each part on any of a dozen buses,
   took from 30,000 to about a million steps in trials, and most took under 300,000.
-- Up to 300 blocks get all their figures if they're in groups in series that each need at least three
-  quarters of their one-block branches, on a dozen buses taken in turn, with or without a battery
-  behind those. The costliest that was found takes just under a million steps.
+- Up to 300 blocks get all their figures if they're in groups in series that each need at least
+  three quarters of their one-block branches, on a dozen buses taken in turn, with or without a
+  battery behind those. The costliest that was found takes just under a million steps.
 
 These stay too tangled:
 - Several wide groups on a dozen buses that need fewer of their branches, such as seven groups of 12
@@ -121,8 +121,8 @@ does.
 Changes since the last good save can still be lost:
 - if the second file can't be written either, as on a full disk or in a read-only folder. They're
   then only printed, so leave by `q` and copy them from the terminal.
-- in a crash or a power cut, by `kill -9` or another fatal signal such as SIGUSR1, or if saving takes
-  over five seconds after a signal.
+- in a crash or a power cut, by `kill -9` or another fatal signal such as SIGUSR1, or if saving
+  takes over five seconds after a signal.
 
 Once you've left, nothing stops another program from replacing your file.
 
@@ -193,8 +193,8 @@ highlighted, is only tested.
 - The only file that's read is the design that you named, apart from what saving needs. That it's
   satellite.json if you named none is only tested.
 - Only saving writes a file, and nothing is saved unless the file was missing or held a valid design
-  when it was opened. A save goes to your file, or to a second file that replaces nothing
-  and is written only by the library's save for private files. Its mode is only tested.
+  when it was opened. A save goes to your file, or to a second file that replaces nothing and is
+  written only by the library's save for private files. Its mode is only tested.
 - A save counts as done only if the write succeeded. If you changed anything, the program saves once
   more as it exits. It tries a second file, and prints, only when that last save fails.
 - It's only tested that each change is saved as you work, that what's written to your file or
