@@ -212,7 +212,8 @@ pub fn App.copy_selection(edit self) {
     return @tell(refusal.message)
   }
 
-  (shared, before) = (copying.shared_parts(@study.design, @selected), @revision)
+  shared = copying.shared_parts(@study.design, @selected, @study.parts_in_use)
+  before = @revision
   @commit(changed, spare)
   if @revision != before and sharing_warning(shared) is some(warning) { @tell(warning) }
 }

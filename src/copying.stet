@@ -116,15 +116,15 @@ pub fn with_copy(design: Design, selected: Selection) -> (Design, Selection) {
   (changed, spare)
 }
 
-// The selected parts that are also drawn outside the selection, or power a part that's in use, in
-// the order of the list of parts. A copy of one of these may look more independent than it is.
-pub fn shared_parts(design: Design, selected: Selection) -> List<Name> {
+// Those of the `listed` parts that are selected, and are also drawn outside the selection or power
+// a listed part. A copy of one of these may look more independent than it is.
+pub fn shared_parts(design: Design, selected: Selection, listed: [Name]) -> List<Name> {
   inside = diagram.block_names(selected.stages(design.chain))
   var blocks_outside = Map<Name, Int>()
   for name in diagram.block_names(design.chain) { blocks_outside.increment(name) }
   for name in inside { blocks_outside[name] -= 1 }
 
-  (listed, chosen) = (design.parts_in_use(), Set.of(inside))
+  chosen = Set.of(inside)
   supplies = Set.of(listed.flat_map(name => supplies_of(design.parts, name)))
   listed.filter(name => chosen.has(name) and (blocks_outside[name] > 0 or supplies.has(name)))
 }
