@@ -15,10 +15,8 @@ const time_to_catch_up = 20ms
 // The bytes that may be the front of a key, when they began, and what was selected then.
 pub type KeyFront { bytes: List<u8>, began: Duration, selected: Selection, is_late: Bool = false }
 
-// Call this before anything else that may take a key.
-pub fn drop_rest(edit state: App) {
-  ui.intercept_keys(event => takes(edit state, event))
-
+// Stops waiting for the rest of a key once its time is up. Call this in every pass of the view.
+pub fn keep_time(edit state: App) {
   edit front = state.key_front else return
   if not front.is_late {
     front.is_late = ui.after("key from {front.began}", time_to_arrive)
@@ -27,8 +25,9 @@ pub fn drop_rest(edit state: App) {
   }
 }
 
-// Returns whether this event is a later piece of some key, and not typing.
-fn takes(edit state: App, event: Event) -> Bool {
+// Returns whether this event is a later piece of some key, and not typing. It has to see every key,
+// before anything acts on it.
+pub fn takes(edit state: App, event: Event) -> Bool {
   earlier = state.key_front.take()
   piece = bytes_of(event) else return false
   if piece.starts_with("\x1b") {

@@ -44,10 +44,10 @@ pub fn show(edit state: App, title: Str) {
 
     // Any other key may select another failure, which has to start at its break.
     if event is not :key(:left | :right, _) { state.spot = 0 }
-    false
+    split_key.takes(edit state, event)
   })
 
-  split_key.drop_rest(edit state)
+  split_key.keep_time(edit state)
   if state.save_problem is some(problem) { ui.label("Not saved: {problem}", style: warning) }
   ui.panel(title, height: :fill, () => drawing(edit state))
   if state.study.risk.headline() is some(total) { ui.text(total, style: figure) }
