@@ -1,6 +1,8 @@
 import random
+import ./design { Design }
 import ./model
-import ./notation { circled, drawn, random_chain, random_parts, some_names }
+import ./notation { circled, drawn }
+import ./samples { random_design, some_names }
 
 fn as_text(failures: [Failure]) -> List<Text> {
   failures.map(failure => failure.names().join("+")).sorted()
@@ -48,8 +50,7 @@ test "a supply that's also a block is one part" { expect found("(A | P)", [("A",
 
 test "it lists what trying every failure and every pair would" (seed: u64) {
   var rng = random.new(seed), expected = List<Text>()
-  chain = random_chain(edit rng)
-  known = random_parts(edit rng)
+  Design { chain, parts: known } = random_design(edit rng)
   singles = some_names.filter(name => model.ends_service(chain, known, [name]))
   expected.extend(singles)
   for at, first in some_names {

@@ -1,6 +1,7 @@
 import random
 import ./model
-import ./notation { circled, drawn, random_chain, random_parts }
+import ./notation { circled, drawn }
+import ./samples { random_design }
 import ./selection { Direction }
 
 fn in_series(names: [Name]) -> Design { Design { chain: names.map(name => :block(name)) } }
@@ -69,7 +70,7 @@ type Trial {
 
 // It may have been copied before, so some names have numbers and compete for the next.
 fn random_trial(edit rng: random.Rng) -> Trial {
-  var before = Design { chain: random_chain(edit rng), parts: random_parts(edit rng) }
+  var before = random_design(edit rng)
   for _ in 0..rng.below(3) {
     before = with_copy(before, random_selection(edit rng, before.chain)).0
   }

@@ -1,8 +1,10 @@
 import random
 import ./budget { TooTangled }
+import ./design { Design }
 import ./diagram { Stage }
 import ./model
-import ./notation { drawn, random_chain, random_parts, some_names }
+import ./notation { drawn }
+import ./samples { random_design, some_names }
 
 fn decided(
   chain: [Stage],
@@ -27,7 +29,7 @@ fn Decisions.ends_service(self, failed: [Name]) -> Bool {
 
 test "in any order of asking, it answers any number of failures as the model does" (seed: u64) {
   var rng = random.new(seed), order = copy some_names
-  (chain, known) = (random_chain(edit rng), random_parts(edit rng))
+  Design { chain, parts: known } = random_design(edit rng)
   rng.shuffle(edit order)
   decisions = decided(chain, known, order)
   for _ in 0..50 {

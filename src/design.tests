@@ -1,9 +1,10 @@
 import random
-import ./notation { circled, drawn, random_chain, random_parts }
+import ./notation { circled, drawn }
+import ./samples { random_design }
 
 test "a design reads back from its file" (seed: u64) {
   var rng = random.new(seed)
-  design = Design { chain: random_chain(edit rng), parts: random_parts(edit rng) }
+  design = random_design(edit rng)
   expect Design.from_json(design.to_json()) == design
 }
 

@@ -6,9 +6,11 @@ import tasks
 import unix { FakeTerminal }
 import extra/tui
 import ./diagram { Group }
-import ./notation { drawn, tangled_chain, written }
+import ./notation { drawn, written }
 import ./odds { Odds }
 import ./parts
+import ./samples { tangled_chain }
+import ./spacing { squeezed_lines }
 
 with Env = FakeEnv.new(),
   Fs, Disk, FileInfo, FileControl = FakeDisk.new(),
@@ -121,7 +123,7 @@ test "shares that only read the same go in the order of the list of parts" {
 test "so does every part while an estimate is missing" {
   var relay = design.example()
   relay.estimate(["Spare amp"], none)
-  rows = report_text(relay).lines().last_items(13).map(line => line.words().list().join(" "))
+  rows = squeezed_lines(report_text(relay)).last_items(13)
   expect rows[..2] == ["? 8% 3.54% to 100% Amp", "? 0.1% 100% Antenna"]
   expect rows[12] == "? ? 11.3% Spare amp"
 }

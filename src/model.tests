@@ -1,9 +1,9 @@
 // A slow model, written from the spec's words. It shares no code with what it checks.
 import big { Integer }
 import ./diagram { Name, Stage }
-import ./notation { Bank, some_names }
 import ./odds { Odds }
 import ./parts { Parts }
+import ./samples { Bank, some_names }
 
 fn passes(chain: [Stage], down: [Name]) -> Bool {
   chain.all(stage => match stage {
@@ -47,7 +47,7 @@ pub fn chance_of(sets: [List<Name>], estimates: Map<Name, Odds>) -> Integer {
   sum
 }
 
-// The total for `notation.on_buses`. Once it's known which buses are dead, the groups are
+// The total for `samples.on_buses`. Once it's known which buses are dead, the groups are
 // independent, and each is a count of its live blocks' own failures.
 pub fn total_on_buses(banks: [Bank], has_battery: Bool) -> F64 {
   (bus, battery) = if has_battery { (0.004, 0.001) } else { (0.005, 0.0) }

@@ -1,8 +1,8 @@
 // Each of these designs is far too tangled in most orders, though it's simple in a good one.
 import random
 import ./decisions { Decisions }
-import ./design
-import ./notation { Bank, circled, drawn, on_buses, random_banks, random_chain, random_parts }
+import ./notation { circled, drawn }
+import ./samples { Bank, on_buses, random_banks, random_design }
 
 fn expect_first_try_within(steps_left: Int, drawing: Shape, known: Parts) {
   var allowed = Budget { steps_left }
@@ -43,15 +43,15 @@ test "large voting groups on a dozen buses" {
 
 test "the order has just the parts that the drawing relies on" (seed: u64) {
   var rng = random.new(seed), allowed = Budget {}
-  drawing = design.Design { chain: random_chain(edit rng), parts: random_parts(edit rng) }
+  drawing = random_design(edit rng)
   expect each(Method.all).order(Shape.of(drawing.chain), drawing.parts, edit allowed).sorted()
     == drawing.parts_in_use().sorted()
 }
 
 // A million steps take about a tenth of a second.
 fn expect_to_be_quick(banks: [Bank]) {
-  (chain, known) = on_buses(banks, has_battery: true)
-  expect_first_try_within(1_000_000, Shape.of(chain), known)
+  drawing = on_buses(banks, has_battery: true)
+  expect_first_try_within(1_000_000, Shape.of(drawing.chain), drawing.parts)
 }
 
 test "voting groups on a dozen buses are worked out at the first try" (seed: u64) {

@@ -1,6 +1,6 @@
 import random
 import ./analysis
-import ./notation { random_chain, random_parts }
+import ./samples { random_design }
 
 expect Outage(design.example(), ["Gyro PSU"]).description()
   == "Service ends if Gyro PSU fails. No power to Gyro 1, Gyro 2."
@@ -13,7 +13,7 @@ expect Outage(design.example(), ["Bus A"]).description()
 
 test "every listed failure shows a break, and neither half of a pair does" (seed: u64) {
   var rng = random.new(seed)
-  drawn = Design { chain: random_chain(edit rng), parts: random_parts(edit rng) }
+  drawn = random_design(edit rng)
   for failure in analysis.fatal_failures(drawn.chain, drawn.parts) {
     expect Outage(drawn, failure.names()).break_at is not none
     if failure is :pair(first, second) {

@@ -1,7 +1,8 @@
 import random
 import extra/term_ui as ui
 import ./analysis
-import ./notation { circled, drawn, random_chain, random_parts }
+import ./notation { circled, drawn }
+import ./samples { random_design }
 
 fn whole(picture: Picture) -> Frame {
   var frame = Frame.new((picture.columns, picture.rows))
@@ -67,9 +68,9 @@ test "a large drawing scrolls to the selection" {
 
 test "no block is drawn over" (seed: u64) {
   var rng = random.new(seed)
-  random_design = Design { chain: random_chain(edit rng, 2), parts: random_parts(edit rng) }
-  text = shown(random_design).join("\n").replace(" ", "")
-  names = diagram.block_names(random_design.chain)
+  drawing = random_design(edit rng, depth: 2)
+  text = shown(drawing).join("\n").replace(" ", "")
+  names = diagram.block_names(drawing.chain)
   for name in names {
     expect text.count("[{name}]") == names.count(other => other == name)
   }
@@ -92,9 +93,9 @@ test "an outage crosses out what has stopped, and the wire is dead from the brea
 
 test "OUT is cut off just when the service ends" (seed: u64) {
   var rng = random.new(seed)
-  random_design = Design { chain: random_chain(edit rng, 2), parts: random_parts(edit rng) }
-  outage = Outage(random_design, ["A", "B"])
-  text = whole(Picture.of_outage(random_design, outage)).text()
+  drawing = random_design(edit rng, depth: 2)
+  outage = Outage(drawing, ["A", "B"])
+  text = whole(Picture.of_outage(drawing, outage)).text()
   expect text.contains("·OUT") == (outage.break_at is not none)
 }
 
@@ -118,21 +119,20 @@ test "an outage that ends the service is shown from the first block that cuts th
   seed: u64,
 ) {
   var rng = random.new(seed)
-  random_design = Design { chain: random_chain(edit rng), parts: random_parts(edit rng) }
-  for failure in analysis.fatal_failures(random_design.chain, random_design.parts) {
-    outage = Outage(random_design, failure.names())
-    cut = cutting_blocks(random_design.chain, [], outage)[0]
-    expect Picture.of_outage(random_design, outage).spots[0]
-      == Picture.new(random_design, cut).spots[0]
+  drawing = random_design(edit rng)
+  for failure in analysis.fatal_failures(drawing.chain, drawing.parts) {
+    outage = Outage(drawing, failure.names())
+    cut = cutting_blocks(drawing.chain, [], outage)[0]
+    expect Picture.of_outage(drawing, outage).spots[0] == Picture.new(drawing, cut).spots[0]
   }
 }
 
 test "an outage crosses out each block that has stopped, and no other" (seed: u64) {
   var rng = random.new(seed)
-  random_design = Design { chain: random_chain(edit rng, 2), parts: random_parts(edit rng) }
-  outage = Outage(random_design, ["A", "B"])
-  text = whole(Picture.of_outage(random_design, outage)).text().replace(" ", "")
-  names = diagram.block_names(random_design.chain)
+  drawing = random_design(edit rng, depth: 2)
+  outage = Outage(drawing, ["A", "B"])
+  text = whole(Picture.of_outage(drawing, outage)).text().replace(" ", "")
+  names = diagram.block_names(drawing.chain)
   for name in names {
     times_drawn = names.count(other => other == name)
     expect (text.count("✗{name}✗"), text.count("[{name}]"))
@@ -142,11 +142,11 @@ test "an outage crosses out each block that has stopped, and no other" (seed: u6
 
 test "only what has failed is highlighted, and not what has lost power with it" (seed: u64) {
   var rng = random.new(seed)
-  random_design = Design { chain: random_chain(edit rng, 2), parts: random_parts(edit rng) }
-  outage = Outage(random_design, ["A", "B"])
-  highlighted = ui.highlighted_text(whole(Picture.of_outage(random_design, outage)))
+  drawing = random_design(edit rng, depth: 2)
+  outage = Outage(drawing, ["A", "B"])
+  highlighted = ui.highlighted_text(whole(Picture.of_outage(drawing, outage)))
   text = highlighted.replace(" ", "")
-  names = diagram.block_names(random_design.chain)
+  names = diagram.block_names(drawing.chain)
   for name in names {
     expect text.count("✗{name}✗")
       == if name is "A" | "B" { names.count(other => other == name) } else { 0 }

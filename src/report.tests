@@ -1,14 +1,15 @@
 import ./design
-import ./notation { drawn }
+import ./notation { rated }
 import ./odds { Odds }
-import ./parts { Part }
+import ./spacing { squeezed_lines }
 
-fn rated(notation: Str, estimates: [(Name, Odds)]) -> List<Finding> {
-  findings(drawn(notation), Map.of(estimates, ((name, odds)) => (name, Part { odds })))
+fn findings_of(notation: Str, estimates: [(Name, Odds)]) -> List<Finding> {
+  drawing = rated(notation, estimates)
+  findings(drawing.chain, drawing.parts)
 }
 
 fn order(notation: Str, estimates: [(Name, Odds)]) -> Text {
-  rated(notation, estimates).map(finding => finding.failure.names().join("+")).join(" ")
+  findings_of(notation, estimates).map(finding => finding.failure.names().join("+")).join(" ")
 }
 
 test "a likely pair outranks an unlikely single failure" {
@@ -31,7 +32,7 @@ test "ties go to single failures, and then by name" {
 }
 
 test "the printed report" {
-  expect as_text(rated("A (B | C) D", [("A", 0.001), ("B", 0.1), ("C", 0.2)])).lines() == [
+  expect as_text(findings_of("A (B | C) D", [("A", 0.001), ("B", 0.1), ("C", 0.2)])).lines() == [
     "What would end the service: 2 single failures, 1 pair",
     "",
     "#  Kind    Odds               Failure",
@@ -42,12 +43,10 @@ test "the printed report" {
 }
 
 // The printed rows, with single spaces.
-fn rows(ranked: [Finding]) -> List<Text> {
-  as_text(ranked).lines()[3..].map(line => line.words().list().join(" "))
-}
+fn rows(ranked: [Finding]) -> List<Text> { squeezed_lines(as_text(ranked))[3..] }
 
 test "a pair with one estimate doesn't outrank a failure that must be likelier" {
-  expect rows(rated("Amp (RxA | RxB)", [("Amp", 0.5), ("RxA", 0.00001)]))
+  expect rows(findings_of("Amp (RxA | RxB)", [("Amp", 0.5), ("RxA", 0.00001)]))
     == ["1 single 50% 1 in 2 Amp", "2 pair ≤0.001% no estimate RxA + RxB"]
 }
 
@@ -68,7 +67,7 @@ test "the example, without the odds of its buses" {
 
 test "a pair with one estimate comes after the rated failures that have those odds" {
   estimates: List<(Name, Odds)> = [("Amp", 0.01), ("A", 0.01), ("Y", 0.1), ("Z", 0.1)]
-  expect rows(rated("Amp Clock (A | B) (Y | Z)", estimates)) == [
+  expect rows(findings_of("Amp Clock (A | B) (Y | Z)", estimates)) == [
     "1 single ? no estimate Clock",
     "2 single 1% 1 in 100 Amp",
     "3 pair 1% 1 in 100 Y + Z",
@@ -78,7 +77,7 @@ test "a pair with one estimate comes after the rated failures that have those od
 
 test "one estimate is rounded like any odds, whichever member has it, and even if it's 0 or 1" {
   estimates: List<(Name, Odds)> = [("A", 0), ("D", 0.123456), ("E", 1), ("Y", 0), ("Z", 1)]
-  expect rows(rated("(A | B) (C | D) (E | F) Y Z", estimates)) == [
+  expect rows(findings_of("(A | B) (C | D) (E | F) Y Z", estimates)) == [
     "1 single 100% 1 in 1 Z",
     "2 pair ≤100% no estimate E + F",
     "3 pair ≤12.3% no estimate C + D",

@@ -1,15 +1,9 @@
 import random
 import ./design { Design }
 import ./model
-import ./notation { Bank, drawn, on_buses, random_chain, random_parts }
+import ./notation { drawn, rated }
 import ./parts { Part }
-
-fn rated(notation: Str, estimates: [(Name, Odds)]) -> Design {
-  Design {
-    chain: drawn(notation),
-    parts: Map.of(estimates, ((name, odds)) => (name, Part { odds })),
-  }
-}
+import ./samples { Bank, on_buses, random_banks, random_design }
 
 fn Design.risk(self) -> Risk { Risk.of(@chain, @parts) }
 
@@ -84,8 +78,8 @@ fn random_odds(edit rng: random.Rng) -> Odds {
   }
 }
 
-fn random_design(edit rng: random.Rng) -> Design {
-  var drawing = Design { chain: random_chain(edit rng), parts: random_parts(edit rng) }
+fn fully_rated_design(edit rng: random.Rng) -> Design {
+  var drawing = random_design(edit rng)
   for name in drawing.parts_in_use() { drawing.estimate([name], random_odds(edit rng)) }
   drawing
 }
@@ -132,7 +126,7 @@ fn is_close(ours: Figure, exact: Figure) -> Bool {
 
 test "the total is what adding up every combination of failures gives" (seed: u64) {
   var rng = random.new(seed)
-  drawing = random_design(edit rng)
+  drawing = fully_rated_design(edit rng)
   (truth, total) = (Truth(drawing), drawing.figures().total)
   expect is_close(total.low, truth.nearest(truth.total())) and total.high == total.low
 }
@@ -142,7 +136,7 @@ fn Figure.value(self) -> F64 {
 }
 
 test "a range goes from never failing to always failing, and holds the true chance" (seed: u64) {
-  var rng = random.new(seed), drawing = random_design(edit rng)
+  var rng = random.new(seed), drawing = fully_rated_design(edit rng)
   truth = Truth(drawing)
   missing = drawing.parts_in_use().filter(_ => rng.below(3) == 0)
   drawing.estimate(missing, none)
@@ -194,7 +188,7 @@ expect rated("A B", [("A", 0.2), ("B", 0.75)]).part("A") == "6.3% 100%"
 test "each part's figures are what the model gives when it never fails, and when it has" (
   seed: u64,
 ) {
-  var rng = random.new(seed), drawing = random_design(edit rng)
+  var rng = random.new(seed), drawing = fully_rated_design(edit rng)
   (truth, names) = (Truth(drawing), drawing.parts_in_use())
   missing = names.filter(_ => rng.below(10) == 0)
   drawing.estimate(missing, none)
@@ -248,8 +242,7 @@ test "30 cross-strapped stages on two buses" {
 }
 
 fn banks(count: Size, needed: Int, size: Size, has_battery: Bool = false) -> Design {
-  (chain, parts) = on_buses(List.filled(count, Bank { needed, size }), has_battery)
-  Design { chain, parts }
+  on_buses(List.filled(count, Bank { needed, size }), has_battery)
 }
 
 test "eight groups of 9 of 12 on a dozen buses" {
@@ -275,9 +268,8 @@ test total_of_banks {
 test "any voting groups on a dozen buses get the right total, and each part's figures" (seed: u64) {
   set_time_limit(120s)
   var rng = random.new(seed)
-  (groups, has_battery) = (notation.random_banks(edit rng), rng.below(2) == 0)
-  (chain, parts) = on_buses(groups, has_battery)
-  drawing = Design { chain, parts }
+  (groups, has_battery) = (random_banks(edit rng), rng.below(2) == 0)
+  drawing = on_buses(groups, has_battery)
   :worked_out(known) = drawing.risk() else panic("it's too tangled: {groups}")
   total = known.total.low.value() / 1e24
   expect (total - model.total_on_buses(groups, has_battery)).abs() < 1e-13 + total * 1e-9

@@ -1,5 +1,6 @@
 import random
-import ./notation { drawn, random_chain, written }
+import ./notation { drawn, written }
+import ./samples { random_chain }
 
 // What's selected after these keys: h, j, k and l are the arrows, [ and ] extend, and w widens.
 fn selected_after(keys: Str) -> Text {

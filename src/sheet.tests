@@ -1,7 +1,9 @@
 import random
-import ./notation { drawn, random_chain, random_parts, written }
+import ./design { Design }
+import ./notation { drawn, written }
 import ./report
 import ./risk { Risk }
+import ./samples { random_chain, random_design }
 import ./shape { Shape }
 
 // h, j, k and l are the arrows, and their capitals move what's selected. New blocks are X and Y,
@@ -91,9 +93,9 @@ test "blocks move along their chain, and branches up and down their group" {
 }
 
 test "moving blocks never changes the report" (seed: u64) {
-  var rng = random.new(seed), sheet = sheet_of(random_chain(edit rng))
-  known = random_parts(edit rng)
-  start = copy sheet.root
+  var rng = random.new(seed)
+  Design { chain: start, parts: known } = random_design(edit rng)
+  var sheet = sheet_of(start)
   before = report.findings(sheet.root, known)
   keys = "hjkll]wHJKLHJKL".char_list()
   for _ in 0..30 {

@@ -2,11 +2,12 @@
 import random
 import extra/tui { Frame }
 import ./design { Design }
-import ./diagram { Group }
-import ./notation { circled, drawn, tangled_chain, written }
+import ./notation { circled, drawn, written }
 import ./odds { Odds }
 import ./risk
+import ./samples { Bank, nested, on_buses, random_design, tangled_chain }
 import ./sheet
+import ./spacing { squeezed, squeezed_lines }
 
 const down = "\x1b[B"
 const right = "\x1b[C"
@@ -100,10 +101,7 @@ test "odds and a circle go to every part that's selected, inside groups too, and
 }
 
 test "each row on the screen is its own finding, or its own part" {
-  rows = after_typing("sA\ro1%\rsB\ro50%\rpC\ro10%\r")
-    .screen()
-    .lines()
-    .map(line => line.words().list().join(" "))
+  rows = after_typing("sA\ro1%\rsB\ro50%\rpC\ro10%\r").rows()
   for row in ["1 pair 5% 1 in 20 B + C", "2 single 1% 1 in 100 A", "A 1%", "B 50%", "C 10%"] {
     expect rows.count(shown => shown.contains(row)) == 1
   }
@@ -235,12 +233,7 @@ test "nor does it replace what's known about an erased part" {
 }
 
 test "groups can't be nested deeper than a file can hold" {
-  var chain = drawn("A")
-  for _ in 0..124 {
-    chain = [:group(Group { needed: 1, branches: [chain, drawn("B")] })]
-  }
-
-  var tester = Tester(Design { chain })
+  var tester = Tester(nested("A", 124))
   tester.press("gB\rC\r".repeat(6))
   expect tester.press("gB\rC\r").text().contains("nested that deeply")
   current = tester.state.study.design
@@ -248,19 +241,14 @@ test "groups can't be nested deeper than a file can hold" {
 }
 
 test "nor by a copy, which then leaves no new part behind" {
-  var chain = drawn("A C")
-  for _ in 0..127 {
-    chain = [:group(Group { needed: 1, branches: [chain, drawn("B")] })]
-  }
-
-  var tester = Tester(Design { chain })
+  var tester = Tester(nested("A C", 127))
   before = copy tester.state.selected
   expect tester.press(each("pX\r", "d")).text().contains("nested that deeply")
   expect tester.state.selected == before
 
   // The outermost group has room for one more block, but not for a copy of itself.
   expect tester.press("w".repeat(128) + "d").text().contains("nested that deeply")
-  expect tester.state.revision == 0 and tester.state.study.design == Design { chain }
+  expect tester.state.revision == 0 and tester.state.study.design == nested("A C", 127)
 }
 
 test "circling both spares makes their supply a single failure" {
@@ -334,9 +322,7 @@ test "every row of the report shows its own break" {
 }
 
 // The words in the drawing's panel, without its border, as if they were on one line.
-fn Tester.panel_words(edit self) -> Text {
-  @drawing_panel().replace("│", " ").words().list().join(" ")
-}
+fn Tester.panel_words(edit self) -> Text { squeezed(@drawing_panel().replace("│", " ")) }
 
 test "a pair of long names can be read in full, though its row is cut short" {
   tube = "Travelling wave tube amplifier"
@@ -488,7 +474,7 @@ test "every question that takes a name knows the part by another dash" {
 }
 
 test "the screen ranks a pair with one estimate at that estimate" {
-  screen = after_typing("sAmp\ro50%\rsRx A\ro0.001%\rpRx B\r").screen().words().list().join(" ")
+  screen = squeezed(after_typing("sAmp\ro50%\rsRx A\ro0.001%\rpRx B\r").screen())
   expect screen.contains("1 single 50% 1 in 2 Amp")
   expect screen.contains("2 pair ≤0.001% no estimate Rx A + Rx B")
 }
@@ -506,9 +492,7 @@ test "a part that's circled by two supplies needs both" {
 expect after_typing("sBus 1 2\rpBus 12\r").failures() == "Bus 1 2"
 
 // The screen's rows, with single spaces.
-fn Tester.rows(edit self) -> List<Text> {
-  @screen().lines().map(line => line.words().list().join(" "))
-}
+fn Tester.rows(edit self) -> List<Text> { squeezed_lines(@screen()) }
 
 fn Tester.shows_total(edit self, total: Str) -> Bool {
   @rows().has("Odds of losing the service: {total}")
@@ -686,8 +670,7 @@ test "C says so just when it removes a circle, in the drawing or the list of par
 }
 
 test "eight wide voting groups have their figures, and keep them when one needs fewer" {
-  (chain, known) = notation.on_buses(List.filled(8, notation.Bank { needed: 9, size: 12 }))
-  var tester = Tester(Design { chain, parts: known })
+  var tester = Tester(on_buses(List.filled(8, Bank { needed: 9, size: 12 })))
   expect tester.shows_total("0.127% (1 in 790)")
   expect tester.rows().any(row => row.contains("A1 2% 3.2%"))
   expect tester.press("\t\t").text().contains("Total if it fails: 0.326%")
@@ -713,7 +696,7 @@ test "copying one receiver's string says that Clock is shared, and n shares it a
 
 test "a copy warns of just the parts that are used for more than the selected blocks" (seed: u64) {
   var rng = random.new(seed)
-  before = Design { chain: notation.random_chain(edit rng), parts: notation.random_parts(edit rng) }
+  before = random_design(edit rng)
   var tester = Tester(before)
   for _ in 0..rng.below(8) { tester.press("{"hjkl[]w".char_list()[rng.below(7)]}") }
 
@@ -760,11 +743,6 @@ test "a warning about a long name can be read in full" {
 }
 
 test "a copy of a shared part that's refused says why, and gives no warning" {
-  var chain = drawn("A A")
-  for _ in 0..127 {
-    chain = [:group(Group { needed: 1, branches: [chain, drawn("B")] })]
-  }
-
-  var tester = Tester(Design { chain })
+  var tester = Tester(nested("A A", 127))
   expect tester.press("d").text().contains("nested that deeply")
 }
