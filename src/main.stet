@@ -4,15 +4,14 @@
 // service.
 import cli
 import io
-import screen_io { ScreenIo }
 import sockets
 import system
-import terminal
 import extra/term_ui as ui
 import ./app { App }
 import ./design { Design }
 import ./report
 import ./risk { Risk }
+import ./screen
 import ./storage { DesignFile }
 import ./view
 
@@ -31,12 +30,7 @@ fn Options.path(self) -> Path {
   @file?.path() else "satellite.json"
 }
 
-// How long the program has to finish after a signal such as SIGTERM.
-const time_to_stop = 5s
-
-const save_interval = 250ms
-
-const ui_options = ui.Options { uses_mouse: false, uses_alt: false }
+pub const save_interval = 250ms
 
 // Nothing else reads or writes a file, and the one that's opened is the design that she named.
 claim never uses files except [storage.open, DesignFile.save, DesignFile.save_beside]
@@ -71,18 +65,11 @@ fn autosave(edit state: State) {
   }
 }
 
-// Takes over the terminal, runs the view until it ends, and then puts the terminal back.
 fn run_on_screen(edit state: State) -> ui.Ending {
-  (ending, received) = terminal.full_screen(time_to_stop, screen => with ScreenIo = screen.io() {
-    ui.run(edit state, ui_options, (edit draft, edit provider) => with ui.View = edit provider {
-      view.show(edit draft.app, draft.file.path.display())
-      autosave(edit draft)
-    })
+  screen.run(edit state, (edit draft, edit provider) => with ui.View = edit provider {
+    view.show(edit draft.app, draft.file.path.display())
+    autosave(edit draft)
   })
-
-  // If a signal stopped the program, it exits by that signal once main has returned.
-  if received is some(signal) { Signals.exit_with_signal(signal) }
-  ending
 }
 
 fn complain(message: Str) -> u8 { io.report(1, "failpaths: {system.unquoted_line(message)}") }
