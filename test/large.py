@@ -1,18 +1,12 @@
 #!/usr/bin/env python3
 """Runs the built program's report on designs of 1,000 blocks, whose answers are known."""
-import json
-import os
-import subprocess
+from program import group, report, save
 
 UNITS = 500
 
 
 def block(unit, side):
     return {"block": f"{side}{unit}"}
-
-
-def group(needed, branches):
-    return {"group": {"needed": needed, "branches": branches}}
 
 
 def check(chain, singles, pairs):
@@ -22,11 +16,9 @@ def check(chain, singles, pairs):
         for side in "AB"
     }
     parts.update({f"Bus {side}": {"odds": 0.005} for side in "AB"})
-    with open("large.json", "w") as file:
-        json.dump({"chain": chain, "parts": parts}, file)
+    save("large.json", chain, parts)
 
-    command = [os.environ["PROGRAM"], "large.json", "--report"]
-    lines = subprocess.run(command, check=True, capture_output=True, text=True).stdout.splitlines()
+    lines = report("large.json")
     assert "% (1 in " in lines[0], lines[0]
     assert lines[1].endswith(f": {singles} single failures, {pairs:,} pairs"), lines[1]
 

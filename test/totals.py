@@ -1,11 +1,10 @@
 #!/usr/bin/env python3
 """Checks the built program's total on designs of real size, and on either side of its limit."""
 import itertools
-import json
 import math
-import os
 import random
-import subprocess
+
+from program import group, report, save
 
 TANGLED = "Odds of losing the service: too tangled to work out"
 BUSES = [f"Bus {number}" for number in range(12)]
@@ -23,7 +22,7 @@ KINDS = [
 rng = random.Random(1)
 
 
-def report(stages, parts):
+def shuffled_report(stages, parts):
     """Prints a design, with its stages, branches and blocks in a new order each time."""
 
     def shuffled(items):
@@ -32,11 +31,9 @@ def report(stages, parts):
     chain = []
     for needed, branches in shuffled(stages):
         drawn = [[{"block": name} for name in shuffled(branch)] for branch in shuffled(branches)]
-        chain.append({"group": {"needed": needed, "branches": drawn}})
-    with open("totals.json", "w") as file:
-        json.dump({"chain": chain, "parts": parts}, file)
-    command = [os.environ["PROGRAM"], "totals.json", "--report"]
-    return subprocess.run(command, check=True, capture_output=True, text=True).stdout.splitlines()
+        chain.append(group(needed, drawn))
+    save("totals.json", chain, parts)
+    return report("totals.json")
 
 
 def outcomes(odds):
@@ -70,8 +67,8 @@ def model_total(stages, parts, changes):
 
 
 def check(stages, parts):
-    lines = report(stages, parts)
-    assert lines == report(stages, parts)
+    lines = shuffled_report(stages, parts)
+    assert lines == shuffled_report(stages, parts)
     total = model_total(stages, parts, {})
     assert lines[0].startswith(f"Odds of losing the service: {total * 100:.3g}% ("), lines[0]
     rows = {row.split(maxsplit=3)[3]: row.split() for row in lines[-len(parts) :]}
@@ -86,26 +83,6 @@ def supplies():
     return buses | {"Battery": {"odds": 0.002}}
 
 
-# 150 pairs of spares on a ring of buses.
-stages, parts = [], supplies()
-for at in range(150):
-    stages.append((1, [[f"A{at}"], [f"B{at}"]]))
-    parts[f"A{at}"] = {"odds": 0.01, "supplies": [BUSES[at % 12]]}
-    parts[f"B{at}"] = {"odds": 0.01, "supplies": [BUSES[(at + 1) % 12]]}
-check(stages, parts)
-
-# Some 300 blocks of one kind of stage, or of all kinds, with each part on any bus.
-for kinds in [[kind] for kind in KINDS] + [KINDS]:
-    stages, parts = [], supplies()
-    while sum(len(branch) for _, branches in stages for branch in branches) < 300:
-        needed, letters = rng.choice(kinds)
-        branches = [[f"{letter}{len(stages)}" for letter in branch] for branch in letters]
-        stages.append((needed, branches))
-        for name in itertools.chain(*branches):
-            parts[name] = {"odds": rng.randint(1, 50) / 1000, "supplies": [rng.choice(BUSES)]}
-    check(stages, parts)
-
-
 def voters(*groups):
     """Prints groups of so many needed and so many blocks, on the buses in turn."""
     stages, parts = [], {bus: {"odds": 0.005} for bus in BUSES}
@@ -113,30 +90,66 @@ def voters(*groups):
         stages.append((needed, [[f"{letter}{at}"] for at in range(size)]))
         for at in range(size):
             parts[f"{letter}{at}"] = {"odds": 0.02, "supplies": [BUSES[at % 12]]}
-    lines = report(stages, parts)
-    assert lines == report(stages, parts)
+    lines = shuffled_report(stages, parts)
+    assert lines == shuffled_report(stages, parts)
     return lines
 
 
-lines = voters(*[(9, 12)] * 8)
-assert lines[0] == "Odds of losing the service: 0.127% (1 in 790)", lines[0]
-rows = [line.split() for line in lines]
-assert ["5.9%", "0.5%", "1.62%", "Bus", "1"] in rows and ["3.2%", "2%", "0.326%", "A1"] in rows
-assert "% (1 in " in voters((108, 144), (108, 144), (9, 12))[0]
+def check_ring():
+    """150 pairs of spares on a ring of buses."""
+    stages, parts = [], supplies()
+    for at in range(150):
+        stages.append((1, [[f"A{at}"], [f"B{at}"]]))
+        parts[f"A{at}"] = {"odds": 0.01, "supplies": [BUSES[at % 12]]}
+        parts[f"B{at}"] = {"odds": 0.01, "supplies": [BUSES[(at + 1) % 12]]}
+    check(stages, parts)
 
-# README.md says which side of the limit these are on.
-assert voters(*[(6, 12)] * 6)[0] != TANGLED
-assert voters(*[(12, 24)] * 7)[0] == voters(*[(67, 100)] * 3)[0] == TANGLED
 
-# Find a stage of a growing tangle that takes it over the limit. No order changes either side.
-tangle = [(1, [[f"P{part}"] for part in rng.sample(range(100), 3)]) for _ in range(200)]
-within, over = 1, len(tangle)
-while over - within > 1:
-    middle = (within + over) // 2
-    if report(tangle[:middle], {})[0] == TANGLED:
-        over = middle
-    else:
-        within = middle
-for _ in range(3):
-    assert report(tangle[:within], {})[0].startswith("Odds of losing the service: 0% to 100% (")
-    assert report(tangle[:over], {})[0] == TANGLED
+def check_kinds_of_stage():
+    """Some 300 blocks of one kind of stage, or of all kinds, with each part on any bus."""
+    for kinds in [[kind] for kind in KINDS] + [KINDS]:
+        stages, parts = [], supplies()
+        while sum(len(branch) for _, branches in stages for branch in branches) < 300:
+            needed, letters = rng.choice(kinds)
+            branches = [[f"{letter}{len(stages)}" for letter in branch] for branch in letters]
+            stages.append((needed, branches))
+            for name in itertools.chain(*branches):
+                parts[name] = {"odds": rng.randint(1, 50) / 1000, "supplies": [rng.choice(BUSES)]}
+        check(stages, parts)
+
+
+def check_voting_groups():
+    lines = voters(*[(9, 12)] * 8)
+    assert lines[0] == "Odds of losing the service: 0.127% (1 in 790)", lines[0]
+    rows = [line.split() for line in lines]
+    assert ["5.9%", "0.5%", "1.62%", "Bus", "1"] in rows and ["3.2%", "2%", "0.326%", "A1"] in rows
+    assert "% (1 in " in voters((108, 144), (108, 144), (9, 12))[0]
+
+
+def check_voters_near_the_limit():
+    """README.md says which side of the limit these are on."""
+    assert voters(*[(6, 12)] * 6)[0] != TANGLED
+    assert voters(*[(12, 24)] * 7)[0] == voters(*[(67, 100)] * 3)[0] == TANGLED
+
+
+def check_growing_tangle():
+    """Finds a stage that takes a tangle over the limit. No order changes either side."""
+    tangle = [(1, [[f"P{part}"] for part in rng.sample(range(100), 3)]) for _ in range(200)]
+    within, over = 1, len(tangle)
+    while over - within > 1:
+        middle = (within + over) // 2
+        if shuffled_report(tangle[:middle], {})[0] == TANGLED:
+            over = middle
+        else:
+            within = middle
+    for _ in range(3):
+        total = shuffled_report(tangle[:within], {})[0]
+        assert total.startswith("Odds of losing the service: 0% to 100% (")
+        assert shuffled_report(tangle[:over], {})[0] == TANGLED
+
+
+check_ring()
+check_kinds_of_stage()
+check_voting_groups()
+check_voters_near_the_limit()
+check_growing_tangle()
