@@ -4,7 +4,7 @@ import tasks
 import unix
 import extra/tui
 import ./diagram { Group }
-import ./notation { drawn, written }
+import ./notation { drawn, rated, written }
 import ./odds { Odds }
 import ./samples { tangled_chain }
 import ./spacing { squeezed_lines }
@@ -138,6 +138,33 @@ test "--report prints the total, the ranked failures and the parts" {
     "3.5%   1%    18.4%        Bus B",
     "2.3%   0.1%  100%         Antenna",
     "1.1%   1%    8.59%        Bus A",
+  ]
+}
+
+test "--report follows supplies that power each other" {
+  run_as_written()
+  var spares = rated("(A | B)", [("A", 0.1), ("B", 0.1), ("P", 0.01), ("Q", 0.02)])
+  for (name, supply) in [("A", "P"), ("B", "Q"), ("P", "Q"), ("Q", "P")] {
+    spares.circle([name], supply)
+  }
+
+  io.save("satellite.json", spares.to_json())
+  Env.arguments = ["--report"]
+  expect main() == 0
+  expect printed_lines() == [
+    "Odds of losing the service: 3.95% (1 in 25.3)",
+    "What would end the service: 2 single failures, 1 pair",
+    "",
+    "#  Kind    Odds            Failure",
+    "1  single  2%    1 in 50   Q",
+    "2  single  1%    1 in 100  P",
+    "3  pair    1%    1 in 100  A + B",
+    "",
+    "Share  Odds  If it fails  Part",
+    "49.6%  2%    100%         Q",
+    "24.6%  10%   12.7%        A",
+    "24.6%  10%   12.7%        B",
+    "24.6%  1%    100%         P",
   ]
 }
 

@@ -1,4 +1,4 @@
-import ./tester { after_typing, down }
+import ./tester { Tester, after_typing, down }
 
 test "a question takes every key until it's answered or canceled" {
   var tester = after_typing("s\r")
@@ -82,6 +82,41 @@ test "odds reorder the report, and bad odds are asked for again" {
   expect tester.failures() == "A B"
   tester.press("lo?\r")
   expect tester.failures() == "B A" and tester.screen().contains("no estimate")
+}
+
+test "a question about several parts counts them, and Esc leaves nothing to undo" {
+  var tester = Tester(design.example())
+  tester.press("lw")
+  expect tester.shows("2 parts: Rx A, Clock")
+  tester.press("r")
+  expect tester.shows("Select one part to rename.")
+  tester.press("o")
+  expect tester.shows("Odds of failing, for each of 2 parts:")
+  tester.press("0.5")
+  expect tester.shows("That's 50%, or 1 in 2.")
+  tester.press("\x1b")
+  tester.press("u")
+  expect tester.shows("There's nothing to undo.")
+}
+
+test "the question about odds gives those that a part has now" {
+  var tester = Tester(design.example())
+  tester.press("o")
+  expect tester.shows("It's 0.1% now. Type new odds, or ? for no estimate.")
+  tester.press("\x1b")
+  tester.press("\t")
+  expect tester.shows("A pair's odds are its members' odds multiplied together.")
+}
+
+test "a part can't be its own supply, and the one that she gives instead is offered again" {
+  var tester = Tester(design.example())
+  tester.press("cantenna\r")
+  expect tester.shows("A part can't be its own supply.")
+  expect tester.shows("Power supply for Antenna: antenna")
+  tester.press("\x15bus a\r")
+  expect tester.shows_total("5.07% (1 in 19.7)") and tester.shows("5 single failures, 8 pairs")
+  tester.press("llc")
+  expect tester.shows("Enter alone uses Bus A again.")
 }
 
 test "Enter alone reuses the last supply by its new name, and not once it's been undone" {

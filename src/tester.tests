@@ -54,6 +54,9 @@ pub fn Tester.screen(edit self) -> Text { @press("").text() }
 // The screen's rows, with single spaces.
 pub fn Tester.rows(edit self) -> List<Text> { squeezed_lines(@screen()) }
 
+// Whether some row has this, however it's spaced.
+pub fn Tester.shows(edit self, text: Str) -> Bool { @rows().any(row => row.contains(text)) }
+
 pub fn Tester.shows_total(edit self, total: Str) -> Bool {
   @rows().has("Odds of losing the service: {total}")
 }

@@ -58,6 +58,11 @@ test "copies join one group, and an erased one keeps its number" {
   expect after_typing("sAmp\rdxd").drawing() == "(Amp | Amp #3)"
 }
 
+test "a copy takes an erased part's name only if that part left no trace" {
+  expect after_typing("sRx\rsRx #2\rxd").drawing() == "(Rx | Rx #2)"
+  expect after_typing("sRx\rsRx #2\ro1%\rxd").drawing() == "(Rx | Rx #3)"
+}
+
 test "a copy backs up one of three voters, or their whole group" {
   var tester = after_typing("sX\rgY\rZ\rwo10%\rhd")
   expect tester.drawing() == "2((X | X #2) | Y | Z)" and tester.failures() == "Y+Z"

@@ -59,6 +59,20 @@ test "a key that can't act says why" {
   expect not tester.press("l").text().contains("isn't in a group")
 }
 
+test "+ and - change the figures, until the group needs all of its branches or just one" {
+  var tester = Tester(design.example())
+  tester.press("lll+")
+  expect tester.shows_total("20.2% (1 in 4.9)") and tester.shows("8 single failures, 3 pairs")
+  tester.press("+")
+  expect tester.shows("That group already needs every branch.")
+  tester.press("--")
+  expect tester.shows_total("1.7% (1 in 58.7)") and tester.shows("3 single failures, 7 pairs")
+  tester.press("-")
+  expect tester.shows("A group needs at least one branch.")
+  tester.press("K")
+  expect tester.shows("It can't move that way without changing its connections.")
+}
+
 test "the example never replaces a drawing" {
   expect after_typing("e").state.study.design == design.example()
   expect after_typing("sA\re").drawing() == "A"

@@ -30,14 +30,12 @@ test "the total and the shares follow each edit, undo and redo" {
   expect tester.shows_total("1% (1 in 100)")
   tester.press("wcBus\r")
   expect tester.shows_total("1% to 100% (1 part has no estimate)")
-  expect tester.rows().any(row => row.contains("A 10% ?"))
+  expect tester.shows("A 10% ?")
   tester.press("\t\t{down}{down}o5%")
   expect tester.shows_total("1% to 100% (1 part has no estimate)")
   tester.press("\r")
   expect tester.shows_total("5.95% (1 in 16.8)")
-  for part in ["A 10% 16.0%", "B 10% 16.0%", "Bus 5% 83.2%"] {
-    expect tester.rows().any(row => row.contains(part))
-  }
+  for part in ["A 10% 16.0%", "B 10% 16.0%", "Bus 5% 83.2%"] { expect tester.shows(part) }
 
   expect tester.screen().contains("Total if it fails: 100%")
   tester.press(up.repeat(2))
@@ -70,7 +68,7 @@ test "the longest figures are shown in full on a small screen" {
 test "eight wide voting groups have their figures, and keep them when one needs fewer" {
   var tester = Tester(on_buses(List.filled(8, Bank { needed: 9, size: 12 })))
   expect tester.shows_total("0.127% (1 in 790)")
-  expect tester.rows().any(row => row.contains("A1 2% 3.2%"))
+  expect tester.shows("A1 2% 3.2%")
   expect tester.press("\t\t").text().contains("Total if it fails: 0.326%")
   tester.press("\x1b")
   expect not tester.press("-").text().contains("too tangled") and tester.state.revision == 1
@@ -80,7 +78,7 @@ test "a design that's too tangled has no figures, and all else works" {
   var tester = Tester(Design { chain: tangled_chain() })
   tester.press("wwSAmp\ro1%\r\t\t")
   expect tester.shows_total("too tangled to work out")
-  expect tester.rows().any(row => row.contains("Amp 1% ?"))
+  expect tester.shows("Amp 1% ?")
   tester.press("\x1b[H")
   expect tester.screen().contains("Service ends if Amp fails.")
   expect tester.screen().contains("Total if it fails: ?")

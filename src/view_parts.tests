@@ -69,3 +69,16 @@ test "C says so just when it removes a circle, in the drawing or the list of par
   expect example_after(keys).text().contains(circles_removed) == removes
   expect example_after("\t\t{down.repeat(3)}C").text().contains(circles_removed)
 }
+
+test "C removes a whole group's circles as one change, and a second C is no change" {
+  var tester = Tester(design.example())
+  tester.press("lllwC")
+  for gyro in ["Gyro 1", "Gyro 2", "Gyro 3"] { expect tester.part(gyro).supplies.is_empty() }
+  expect tester.shows(circles_removed) and tester.shows_total("2.6% (1 in 38.5)")
+  tester.press("C")
+  expect tester.state.notice.is_empty()
+  tester.press("u")
+  expect tester.shows_total("4.16% (1 in 24.1)")
+  tester.press("u")
+  expect tester.shows("There's nothing to undo.")
+}
