@@ -140,8 +140,11 @@ fn App.show_version(edit self, take version: Version) {
   if @last_supply is some(last) and not @study.parts_in_use.has(last) { @last_supply = none }
 }
 
+// What became of an edit. If it was refused, the notice says why.
+type Outcome = changed | unchanged | refused
+
 // Every change but undo and redo comes through here.
-fn App.commit(edit self, take design: Design, take selected: Selection) {
+fn App.commit(edit self, take design: Design, take selected: Selection) -> ignorable Outcome {
   claim if design != old @study.design and design.to_json() returns _ {
     identical(@study.design, design) and @selected == selected
   }
@@ -149,13 +152,18 @@ fn App.commit(edit self, take design: Design, take selected: Selection) {
   // Moving a block past one that's just like it changes only the selection.
   if design == @study.design {
     @selected = selected
-    return
+    return :unchanged
   }
 
-  _ = design.to_json() catch _ { return @tell("A file can't hold groups nested that deeply.") }
+  _ = design.to_json() catch _ {
+    @tell("A file can't hold groups nested that deeply.")
+    return :refused
+  }
+
   @past.push(@version())
   @undone.clear()
   @show_version(Version { design, selected })
+  :changed
 }
 
 pub fn App.undo(edit self) {
@@ -213,9 +221,8 @@ pub fn App.copy_selection(edit self) {
   }
 
   shared = copying.shared_parts(@study.design, @selected, @study.parts_in_use)
-  before = @revision
-  @commit(changed, spare)
-  if @revision != before and sharing_warning(shared) is some(warning) { @tell(warning) }
+  outcome = @commit(changed, spare)
+  if outcome is :changed and sharing_warning(shared) is some(warning) { @tell(warning) }
 }
 
 fn sharing_warning(shared: [Name]) -> Text? {
@@ -229,16 +236,15 @@ pub fn App.selected_parts(self) -> List<Name> {
   Set.of(diagram.block_names(@selected.stages(@study.design.chain))).into_list()
 }
 
-fn App.annotate(edit self, change: fn(edit Design)) {
+fn App.annotate(edit self, change: fn(edit Design)) -> ignorable Outcome {
   var changed = copy @study.design
   change(edit changed)
   @commit(changed, @selected)
 }
 
 pub fn App.uncircle(edit self, names: [Name]) {
-  before = @revision
-  @annotate(changed => changed.uncircle(names))
-  if @revision != before { @tell("Circles removed. Press u to undo.") }
+  outcome = @annotate(changed => changed.uncircle(names))
+  if outcome is :changed { @tell("Circles removed. Press u to undo.") }
 }
 
 pub fn App.ask_rename(edit self, names: [Name]) {
