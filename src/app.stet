@@ -1,13 +1,13 @@
-// The state of the interface, and what the user can do to it. It knows nothing about the screen.
+// The state of the interface, and what the user can do to it. It knows nothing about the terminal,
+// or which key does what.
 import ./copying
 import ./design { Design }
-import ./diagram { Name }
+import ./diagram { Name, Stage }
 import ./odds
 import ./report { Finding }
 import ./risk { Risk }
 import ./selection { Direction, Selection }
 import ./sheet { Refusal, Sheet }
-import ./split_key { KeyFront }
 
 // A design with its results. It can't be changed, so the results are never stale.
 pub type Study {
@@ -71,7 +71,6 @@ pub type App {
   pub part_row: Size = 0,
   // Which of an outage's stopped blocks is kept in view, counting from the break.
   pub spot: Int = 0,
-  pub key_front: KeyFront? = none,
   pub readonly last_supply: Name? = none,
   past: List<Frozen<Version>> = [],
   undone: List<Frozen<Version>> = [],
@@ -104,16 +103,9 @@ pub fn App.new(take design: Design) -> App {
   App { selected: Selection.first_block(design.chain), study: Frozen.of(Study(design)) }
 }
 
-pub fn App.move(edit self, direction: Direction) {
-  @selected = @selected.moved(@study.design.chain, direction)
-}
+pub fn App.chain(self) -> [Stage] { @study.design.chain }
 
-pub fn App.extend(edit self, direction: Direction) {
-  @selected = @selected.extended(@study.design.chain, direction)
-}
-
-pub fn App.widen(edit self) { @selected = @selected.widened(@study.design.chain) }
-
+// Moves, extends or widens the selection, none of which is a change to undo.
 pub fn App.select(edit self, take selected: Selection) { @selected = selected }
 
 fn App.tell(edit self, message: Str) { @notice = message }
@@ -262,7 +254,7 @@ pub fn App.open_example(edit self) {
 
 // Doesn't make the user type an answer that would be refused whatever it was.
 pub fn App.ask(edit self, take question: Question) {
-  if @study.design.chain.is_empty() and question is not :after | :before {
+  if @chain().is_empty() and question is not :after | :before {
     return @tell(Refusal.nothing_drawn.message)
   }
 

@@ -12,6 +12,7 @@ import ./design { Design }
 import ./report
 import ./risk { Risk }
 import ./screen
+import ./split_key { KeyFront }
 import ./storage { DesignFile }
 import ./view
 
@@ -44,7 +45,7 @@ claim before DesignFile.save(_, _) { storage.open returned _ }
 claim before DesignFile.save_beside(_, _) { storage.open returned _ }
 
 // `saved_revision` is the revision of the design that was last written to the file.
-type State { app: App, file: DesignFile, saved_revision: Int = 0 }
+type State { app: App, file: DesignFile, saved_revision: Int = 0, key_front: KeyFront? = none }
 
 fn State.is_saved(self) -> Bool { @saved_revision == @app.revision }
 
@@ -67,7 +68,7 @@ fn autosave(edit state: State) {
 
 fn run_on_screen(edit state: State) -> ui.Ending {
   screen.run(edit state, (edit draft, edit provider) => with ui.View = edit provider {
-    view.show(edit draft.app, draft.file.path.display())
+    view.show(edit draft.app, edit draft.key_front, draft.file.path.display())
     autosave(edit draft)
   })
 }

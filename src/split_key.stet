@@ -16,22 +16,22 @@ const time_to_catch_up = 20ms
 pub type KeyFront { bytes: List<u8>, began: Duration, selected: Selection, is_late: Bool = false }
 
 // Stops waiting for the rest of a key once its time is up. Call this in every pass of the view.
-pub fn keep_time(edit state: App) {
-  edit front = state.key_front else return
+pub fn keep_time(edit pending: KeyFront?) {
+  edit front = pending else return
   if not front.is_late {
     front.is_late = ui.after("key from {front.began}", time_to_arrive)
   } else if ui.after("late key", time_to_catch_up) {
-    state.key_front = none
+    pending = none
   }
 }
 
 // Returns whether this event is a later piece of some key, and not typing. It has to see every key,
 // before anything acts on it.
-pub fn takes(edit state: App, event: Event) -> Bool {
-  earlier = state.key_front.take()
+pub fn takes(edit pending: KeyFront?, edit state: App, event: Event) -> Bool {
+  earlier = pending.take()
   piece = bytes_of(event) else return false
   if piece.starts_with("\x1b") {
-    state.key_front = KeyFront { bytes: piece, began: ui.elapsed(), selected: state.selected }
+    pending = KeyFront { bytes: piece, began: ui.elapsed(), selected: state.selected }
     return false
   }
 
@@ -45,7 +45,7 @@ pub fn takes(edit state: App, event: Event) -> Bool {
   // Of the bytes in the middle of a key, only `[` is a command. It acts in case it was typed, and
   // is taken back above if it wasn't.
   if event is not :key(:char('[' | 'O' | ';' | '0'..='9'), _) { return false }
-  state.key_front = front
+  pending = front
   state.question is not none or event is not :key(:char('['), _)
 }
 

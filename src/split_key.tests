@@ -1,5 +1,6 @@
 // These tests type on a fake terminal, so that its library reads the pieces as it really would.
 import tasks
+import ./app { App }
 import ./design
 import ./main { run_typing, start_with_relay }
 import ./notation { written }
@@ -35,6 +36,8 @@ fn pieces_of(key: Str, cuts: Int) -> List<Text> {
   pieces
 }
 
+type Interface { app: App, key_front: KeyFront? = none }
+
 // She goes to Gyro 1 and types `first`. A second later the pieces begin, and they take `time` in
 // all. From `busy_at` on, the program keeps freezing, as it does while it waits for a busy file.
 fn app_after(first: Str, pieces: [Text], time: Duration, busy_at: Duration = forever) -> App {
@@ -43,16 +46,16 @@ fn app_after(first: Str, pieces: [Text], time: Duration, busy_at: Duration = for
   for at, piece in pieces { Stdin.after(2s + time * at / max(pieces.size - 1, 1), piece) }
   Stdin.after(9s, "\x03")
 
-  var state = App.new(design.example())
+  var state = Interface { app: App.new(design.example()) }
   _ = screen.run(edit state, (edit draft, edit provider) => with ui.View = edit provider {
-    view.show(edit draft, "relay.json")
+    view.show(edit draft.app, edit draft.key_front, "relay.json")
     if ui.after("busy", 2s + busy_at) { _ = tasks.sleep(2s) }
     if 2s + busy_at < ui.elapsed() < 8s and ui.every("retry", main.save_interval) {
       _ = tasks.sleep(2s)
     }
   })
 
-  state
+  state.app
 }
 
 fn expect_no_harm(state: App) {
@@ -76,10 +79,13 @@ test "nor does it if the program is too busy to read the pieces as they arrive" 
 test "a Shift-arrow in pieces does its own job, or none" {
   key: Text = each("[1;2B", "[1;2C", "[1;2D", "[c", "[d")
   state = app_after("", pieces_of(key, each(0..1 << key.size)), 500ms)
-  var moved = App.new(design.example())
-  for _ in 0..3 { moved.move(:right) }
-  if key == "[1;2B" { moved.shift(:down) }
-  expect [design.example(), moved.study.design].has(state.study.design) and state.question is none
+  var shifted = App.new(design.example())
+  for _ in 0..3 {
+    shifted.select(shifted.selected.moved(shifted.chain(), :right))
+  }
+
+  if key == "[1;2B" { shifted.shift(:down) }
+  expect [design.example(), shifted.study.design].has(state.study.design) and state.question is none
 }
 
 test "typing that only begins like a key still acts, however soon it follows Esc" {

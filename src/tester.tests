@@ -7,6 +7,7 @@ import ./diagram { Name }
 import ./notation { written }
 import ./parts
 import ./spacing { squeezed_lines }
+import ./split_key { KeyFront }
 import ./view
 
 pub const up = "\x1b[A"
@@ -14,7 +15,7 @@ pub const down = "\x1b[B"
 pub const right = "\x1b[C"
 pub const left = "\x1b[D"
 
-pub data Tester { state: App, session: ui.Session }
+pub data Tester { state: App, session: ui.Session, key_front: KeyFront? = none }
 
 pub fn Tester.new(take start: Design) -> Tester {
   Tester { state: App.new(start), session: ui.Session.new((80, 24)) }
@@ -23,8 +24,9 @@ pub fn Tester.new(take start: Design) -> Tester {
 pub fn Tester.press(edit self, keys: Str) -> ignorable Frame {
   @session.send_keys(keys, uses_alt: false)
   edit state = @state
+  edit key_front = @key_front
   @session.render((edit provider) => with ui.View = edit provider {
-    view.show(edit state, "sat.json")
+    view.show(edit state, edit key_front, "sat.json")
   })
 }
 

@@ -11,7 +11,7 @@ import ./picture { Picture, Point }
 import ./prompt
 import ./report
 import ./selection { Direction }
-import ./split_key
+import ./split_key { KeyFront }
 
 table Arrow | direction: Direction | key: Key | letter: Char | capital: Char {
   left      | :left                | :left    | 'h'          | 'H'
@@ -38,16 +38,16 @@ const muted = Style { dim: true }
 const warning = Style { color: :red, bold: true }
 
 // This runs again after every key, so it changes the state only inside a handler.
-pub fn show(edit state: App, title: Str) {
+pub fn show(edit state: App, edit key_front: KeyFront?, title: Str) {
   ui.intercept_keys(event => {
     state.notice.clear()
 
     // Any other key may select another failure, which has to start at its break.
     if event is not :key(:left | :right, _) { state.spot = 0 }
-    split_key.takes(edit state, event)
+    split_key.takes(edit key_front, edit state, event)
   })
 
-  split_key.keep_time(edit state)
+  split_key.keep_time(edit key_front)
   if state.save_problem is some(problem) { ui.label("Not saved: {problem}", style: warning) }
   ui.panel(title, height: :fill, () => drawing(edit state))
   if state.study.risk.headline() is some(total) { ui.text(total, style: figure) }
@@ -128,7 +128,7 @@ fn part_description(known: Parts, name: Name) -> Text {
 
 fn drawing(edit state: App) {
   ui.control("drawing", height: :fill, _ => {
-    if state.study.design.chain.is_empty() {
+    if state.chain().is_empty() {
       welcome(edit state)
     } else if supposed_failure(state) is some(failed) {
       outage_canvas(state, Outage(state.study.design, failed))
@@ -194,13 +194,13 @@ fn outage_keys(edit state: App) {
 fn selection_keys(edit state: App) {
   for arrow in Arrow.all {
     if ui.is_pressed(arrow.key) or ui.is_pressed(:char(arrow.letter)) {
-      state.move(arrow.direction)
+      state.select(state.selected.moved(state.chain(), arrow.direction))
     }
   }
 
-  if ui.is_pressed(:char('[')) { state.extend(:left) }
-  if ui.is_pressed(:char(']')) { state.extend(:right) }
-  if ui.is_pressed(:char('w')) { state.widen() }
+  if ui.is_pressed(:char('[')) { state.select(state.selected.extended(state.chain(), :left)) }
+  if ui.is_pressed(:char(']')) { state.select(state.selected.extended(state.chain(), :right)) }
+  if ui.is_pressed(:char('w')) { state.select(state.selected.widened(state.chain())) }
 }
 
 fn drawing_keys(edit state: App) {
