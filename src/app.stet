@@ -224,9 +224,7 @@ fn sharing_warning(shared: [Name]) -> Text? {
 }
 
 // The parts whose blocks are selected, each once.
-pub fn App.selected_parts(self) -> List<Name> {
-  Set.of(diagram.block_names(@selected.stages(@study.design.chain))).into_list()
-}
+pub fn App.selected_parts(self) -> List<Name> { @selected.parts(@chain()).keys() }
 
 fn App.annotate(edit self, change: fn(edit Design)) -> ignorable Outcome {
   var changed = copy @study.design

@@ -88,8 +88,8 @@ pub fn with_copy(design: Design, selected: Selection) -> (Design, Selection) {
   }
 
   var drawing = Sheet { root: design.chain, selected }
-  drawn = Set.of(diagram.block_names(drawing.stages()))
-  copies = name_copies(design, design.parts_in_use().filter(name => drawn.has(name)))
+  chosen = selected.parts(design.chain)
+  copies = name_copies(design, design.parts_in_use().filter(name => chosen.has(name)))
   drawing.add_spare(copied(drawing.stages(), copies))
 
   // A copy has an entry even if there's nothing in it, which keeps its number once it's erased.
@@ -119,14 +119,9 @@ pub fn with_copy(design: Design, selected: Selection) -> (Design, Selection) {
 // Those of the `listed` parts that are selected, and are also drawn outside the selection or power
 // a listed part. A copy of one of these may look more independent than it is.
 pub fn shared_parts(design: Design, selected: Selection, listed: [Name]) -> List<Name> {
-  inside = diagram.block_names(selected.stages(design.chain))
-  var blocks_outside = Map<Name, Int>()
-  for name in diagram.block_names(design.chain) { blocks_outside.increment(name) }
-  for name in inside { blocks_outside[name] -= 1 }
-
-  chosen = Set.of(inside)
+  (chosen, drawn) = (selected.parts(design.chain), diagram.times_drawn(design.chain))
   supplies = Set.of(listed.flat_map(name => supplies_of(design.parts, name)))
-  listed.filter(name => chosen.has(name) and (blocks_outside[name] > 0 or supplies.has(name)))
+  listed.filter(name => chosen.has(name) and (chosen[name] < drawn[name] or supplies.has(name)))
 }
 
 fn copied(chain: [Stage], copies: Copies) -> Chain {

@@ -75,6 +75,13 @@ pub fn block_names(chain: [Stage]) -> List<Name> {
   names
 }
 
+// How many blocks each part has, in the order that the parts are first drawn.
+pub fn times_drawn(chain: [Stage]) -> Map<Name, Int> {
+  var counts = Map<Name, Int>()
+  for name in block_names(chain) { counts.increment(name) }
+  counts
+}
+
 pub fn new_name(name: Name, from: Name, to: Name) -> Name {
   if name == from { to } else { name }
 }

@@ -39,7 +39,7 @@ type Painter {
   parts: read Parts,
   times_drawn: Map<Name, Int>,
   selected: Selection = Selection {},
-  selected_names: Set<Name> = Set(),
+  selected_parts: Map<Name, Int> = Map(),
   outage: Outage = Outage { failed: [], down: Set(), break_at: none },
   // The state of the wire that's being drawn.
   signal: Signal = :idle,
@@ -54,14 +54,12 @@ type Painter {
 }
 
 fn Painter.new(design: Design) -> Painter {
-  var times_drawn = Map<Name, Int>()
-  for name in diagram.block_names(design.chain) { times_drawn.increment(name) }
-  Painter { parts: design.parts, times_drawn }
+  Painter { parts: design.parts, times_drawn: diagram.times_drawn(design.chain) }
 }
 
 pub fn Picture.new(design: Design, selected: Selection) -> Picture {
-  selected_names = Set.of(diagram.block_names(selected.stages(design.chain)))
-  Painter { ..Painter(design), selected, selected_names }.finish(design.chain)
+  selected_parts = selected.parts(design.chain)
+  Painter { ..Painter(design), selected, selected_parts }.finish(design.chain)
 }
 
 pub fn Picture.of_outage(design: Design, outage: Outage) -> Picture {
@@ -192,7 +190,7 @@ fn Painter.block(edit self, name: Name, is_selected: Bool, left: Int, top: Int) 
   }
 
   // The other places where a selected part is drawn stand out too.
-  is_twin = not is_selected and @selected_names.has(name)
+  is_twin = not is_selected and @selected_parts.has(name)
   @put(left, top + 1, "[{padded}]", Style { bold: true, reverse: is_selected, underline: is_twin })
 }
 

@@ -1,5 +1,5 @@
 // What's selected in a drawing, and how the arrow keys move that.
-import ./diagram { Group, Stage }
+import ./diagram { Group, Name, Stage }
 
 // Into the group at `stage`, and along one of its branches.
 pub data Turn { stage: Size, branch: Size }
@@ -49,6 +49,9 @@ pub fn Selection.stages(self, root: [Stage]) -> [Stage] {
 
   chain_at(root, @path)[@start..@end]
 }
+
+// The selected parts, in the order that they're drawn, with how many selected blocks each has.
+pub fn Selection.parts(self, root: [Stage]) -> Map<Name, Int> { diagram.times_drawn(@stages(root)) }
 
 pub fn Selection.is_whole_chain(self, root: [Stage]) -> Bool {
   claim result == (@start == 0 and @end == reached_by(root, @path).size)

@@ -40,6 +40,11 @@ test "a selection grows along its chain, and then outward" {
   expect selected_after("lwwww") == "A (B C | D (E | F) | G) H"
 }
 
+test "the selected parts are listed once each, with a count of their selected blocks" {
+  parts = Selection { start: 0, end: 2 }.parts(drawn("B (A | B C) A"))
+  expect parts.keys() == ["B", "A", "C"] and parts.values() == [2, 1, 1]
+}
+
 test "the arrows reach every block" (seed: u64) {
   var rng = random.new(seed)
   root = random_chain(edit rng)
