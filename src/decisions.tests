@@ -4,13 +4,16 @@ import ./design { Design }
 import ./diagram { Stage }
 import ./model
 import ./notation { drawn }
+import ./ordering { Method }
 import ./samples { random_design, some_names }
+
+const largest_budget = Method.fewest_ties.max_steps
 
 fn decided(
   chain: [Stage],
   known: Parts,
   order: [Name],
-  steps_left: Int = budget.max_steps,
+  steps_left: Int = largest_budget,
 ) -> Decisions {
   var allowed = Budget { steps_left }
   Decisions.of(Shape.of(chain), known, order, edit allowed)
@@ -47,7 +50,7 @@ test "it gives up when its steps run out" {
 }
 
 test "the longest path that the budget allows fits the stack" {
-  names = List.filled_by(budget.max_steps / steps_per_part - 500, at => "P{at.zero_pad(5)}")
+  names = List.filled_by(largest_budget / steps_per_part - 500, at => "P{at.zero_pad(5)}")
   decisions = decided(drawn("({names[1..].join(" ")} | P00000)"), Parts(), names.reversed())
   expect decisions.ends_service(["P00000", "P00007"]) and not decisions.ends_service(["P00007"])
 }

@@ -11,7 +11,11 @@ fn expect_first_try_within(steps_left: Int, drawing: Shape, known: Parts) {
 }
 
 fn expect_to_be_easy(notation: Str, circles: [(Name, Name)] = []) {
-  expect_first_try_within(budget.max_steps / 10, Shape.of(drawn(notation)), circled(circles))
+  expect_first_try_within(
+    Method.fewest_ties.max_steps / 10,
+    Shape.of(drawn(notation)),
+    circled(circles),
+  )
 }
 
 // Names whose alphabetical order says nothing about the drawing.
@@ -42,7 +46,7 @@ test "large voting groups on a dozen buses" {
 }
 
 test "the order has just the parts that the drawing relies on" (seed: u64) {
-  var rng = random.new(seed), allowed = Budget {}
+  var rng = random.new(seed), allowed = Budget { steps_left: Method.fewest_ties.max_steps }
   drawing = random_design(edit rng)
   expect each(Method.all).order(Shape.of(drawing.chain), drawing.parts, edit allowed).sorted()
     == drawing.parts_in_use().sorted()
