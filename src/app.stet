@@ -8,6 +8,7 @@ import ./report { Finding }
 import ./risk { Risk }
 import ./selection { Direction, Selection }
 import ./sheet { Refusal, Sheet }
+import ./spelling
 
 // A design with its results. It can't be changed, so the results are never stale.
 pub type Study {
@@ -301,7 +302,7 @@ fn App.apply_answer(edit self, question: Question) {
 // spelling has to be matched here.
 pub fn App.answered_part(self, question: Question) -> Name? {
   name = try @study.design.resolve(@answer)
-  if question is :third_of_three(second) and design.is_same_name(second, name) { return second }
+  if question is :third_of_three(second) and spelling.is_same_name(second, name) { return second }
   name
 }
 
@@ -334,7 +335,7 @@ fn App.circle(edit self, names: [Name]) {
 }
 
 fn App.rename(edit self, from: Name) {
-  to = design.tidy_name(@answer) else fail BadAnswer { reason: no_name }
+  to = spelling.tidy_name(@answer) else fail BadAnswer { reason: no_name }
   var changed = copy @study.design
   changed.rename(from, to) catch refusal {
     fail BadAnswer {

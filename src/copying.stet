@@ -1,12 +1,13 @@
 // Copies what's selected as its own spare, made of new parts that are just like the originals.
 part proofs/copying
 
-import ./design { Design, key_of }
+import ./design { Design }
 import ./diagram { Chain, Group, Name, Stage }
 import ./parts { Part, Parts, odds_of, relies_on, supplies_of }
 import ./selection { Selection }
 import ./service { carries_despite, survives_all }
 import ./sheet { Sheet }
+import ./spelling { key_of }
 
 // The name of each original's copy. A part that's drawn twice has just one, or the spare would look
 // more independent than the original is.

@@ -37,7 +37,7 @@ test "names that compete for a number take turns, though they're spelled differe
 }
 
 test "any name that she can type has a copy that a file can hold" (typed: Text) {
-  name = design.tidy_name(typed + each("", " #2")) else return
+  name = spelling.tidy_name(typed + each("", " #2")) else return
   both = in_series([name, name_of_copy(name)])
   expect Design.from_json(both.to_json()).parts_in_use().size == 2
 }

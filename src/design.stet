@@ -2,11 +2,11 @@
 part proofs/design
 
 import json { Json }
-import unicode
 import ./diagram { Chain, Name, Stage, is_renamed, new_name, swapped }
 import ./odds { Odds }
 import ./parts { Part, Parts, is_supply, lifelines, odds_of, relies_on, supplies_of }
 import ./service { carries, survives }
+import ./spelling { is_same_name, key_of, quoted, tidy_name }
 
 const example_json: [u8] = embed "example.json"
 
@@ -26,12 +26,6 @@ BadName is Shown {
         "{quoted(first)} and {quoted(second)} are two spellings of one name"
     }
   }
-}
-
-// Dashes look alike, so this gives the code of each one that isn't the plain hyphen.
-fn quoted(name: Str) -> Text {
-  codes = name.char_list().filter(is_odd_dash).map(dash => "U+{Int(dash).hex(4)}")
-  if codes.is_empty() { "'{name}'" } else { "'{name}' (with {codes.join(", ")})" }
 }
 
 pub fn Design.to_json(self) -> Text { json.pretty(json.encode_deep(self)) + "\n" }
@@ -115,7 +109,7 @@ pub fn Design.parts_in_use(self) -> List<Name> {
 
   Set.of(diagram.block_names(@chain).flat_map(name => lifelines(@parts, name)))
     .into_list()
-    .sorted_by(name => unicode.name_key(with_plain_hyphens(name)))
+    .sorted_by(name => spelling.sort_key(name))
 }
 
 pub fn Design.known_names(self) -> Set<Name> {
@@ -266,45 +260,4 @@ pub fn Design.resolve(self, typed: Str) -> Name? {
 
   name = try tidy_name(typed)
   @known_names().into_list().first_where(known => is_same_name(known, name)) else name
-}
-
-pub fn is_same_name(a: Name, b: Name) -> Bool { key_of(a) == key_of(b) }
-
-// What every spelling of a name has in common: its visible characters, without their case or
-// their kind of dash.
-pub fn key_of(name: Str) -> Text {
-  var visible = ""
-  for char in name.chars {
-    if not char.is_space() and not unicode.is_default_ignorable(char) { visible.push_char(char) }
-  }
-
-  unicode.name_key(with_plain_hyphens(visible))
-}
-
-fn is_odd_dash(char: Char) -> Bool { char is '\u{2010}'..='\u{2015}' | '\u{2212}' }
-
-fn with_plain_hyphens(name: Str) -> Text {
-  var plain = ""
-  for char in name.chars {
-    plain.push_char(if is_odd_dash(char) { '-' } else { char })
-  }
-
-  plain
-}
-
-// Leaves one space between words and none around them, and drops the invisible marks that would
-// change the direction of text. Returns none if that isn't a name.
-pub fn tidy_name(typed: Str) -> Name? {
-  var spaced = ""
-  for char in typed.chars {
-    if char.is_space() {
-      spaced.push(' ')
-    } else if not char.is_unsafe_to_print() {
-      spaced.push_char(char)
-    } else if not unicode.is_default_ignorable(char) {
-      return none
-    }
-  }
-
-  if key_of(spaced).is_empty() { none } else { spaced.words().list().join(" ") }
 }

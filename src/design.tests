@@ -1,6 +1,8 @@
 import random
+import unicode
 import ./notation { circled, drawn }
 import ./samples { random_design }
+import ./spelling { dashes }
 
 test "a design reads back from its file" (seed: u64) {
   var rng = random.new(seed)
@@ -85,10 +87,6 @@ test "no space or invisible character in Unicode changes which part is meant" {
   }
 }
 
-test "a tidy name stays as it is" (typed: Text) {
-  if tidy_name(typed) is some(name) { expect tidy_name(name) == name }
-}
-
 test "the parts in use are the blocks and all that powers them" {
   known = circled([("b", "P"), ("P", "Sun"), ("Erased", "Q")])
   expect Design { chain: drawn("(C | b) A C"), parts: known }.parts_in_use()
@@ -126,15 +124,6 @@ test "a circle is drawn once, and never around its own supply" {
   expect design.parts == circled([("A", "P")])
   design.uncircle(["A", "P"])
   expect lifelines(design.parts, "A") == ["A"]
-}
-
-const dashes = "-\u{2010}\u{2011}\u{2012}\u{2013}\u{2014}\u{2015}\u{2212}"
-
-test "in all of Unicode, just these dashes count as the hyphen" {
-  for code in u32(0)..=0x10ffff {
-    char = Char.of(code) else continue
-    expect is_same_name("{char}", "-") == dashes.contains("{char}")
-  }
 }
 
 test "a name with any dash means the part as it was first spelled, and no other" {

@@ -2,10 +2,10 @@
 import extra/term_ui as ui
 import extra/tui { Style }
 import ./app { App, Question }
-import ./design { key_of }
 import ./diagram { Name }
 import ./odds
 import ./parts
+import ./spelling { key_of }
 
 pub fn show(edit state: App, question: Question) {
   ui.row(gap: 1, () => {

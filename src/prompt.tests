@@ -1,3 +1,4 @@
+import ./design
 import ./tester { Tester, after_typing, down }
 
 test "a question takes every key until it's answered or canceled" {
