@@ -3,7 +3,7 @@ part proofs/copying
 
 import ./design { Design }
 import ./diagram { Chain, Group, Name, Stage }
-import ./parts { Part, Parts, odds_of, relies_on, supplies_of }
+import ./parts { Hops, Part, Parts, feeds, is_circled, is_supply, odds_of, relies_on, supplies_of }
 import ./selection { Selection }
 import ./service { carries_despite, survives_all }
 import ./sheet { Sheet }

@@ -1,10 +1,12 @@
 // A whole design: a drawing, and what's known about its parts, each of which has just one name.
-part design_json, design_edits, proofs/design
+part design_json, design_edits, proofs/renaming
 
 import json { Json }
-import ./diagram { Chain, Name, Stage, is_renamed, new_name, swapped }
+import ./diagram { Chain, Name, Stage, is_renamed, new_name }
 import ./odds { Odds }
-import ./parts { Part, Parts, is_supply, lifelines, odds_of, relies_on, supplies_of }
+import ./parts {
+  Hops, Part, Parts, feeds, is_circled, is_supply, lifelines, odds_of, relies_on, supplies_of,
+}
 import ./service { carries, survives }
 import ./spelling { is_same_name, key_of, quoted, tidy_name }
 

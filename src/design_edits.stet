@@ -101,6 +101,11 @@ pub fn Design.rename(edit self, from: Name, to: Name) {
   @chain = diagram.renamed(@chain, from, to)
 }
 
+// What a failure is called after a rename. The name `to` meant nothing before, as `from` does now.
+spec fn swapped(name: Name, from: Name, to: Name) -> Name {
+  if name == from { to } else if name == to { from } else { name }
+}
+
 spec fn are_renamed(parts: Parts, were: Parts, from: Name, to: Name) -> Bool {
   (every name, was in were {
     if not is_rival(name, from, to) {

@@ -86,11 +86,6 @@ pub fn new_name(name: Name, from: Name, to: Name) -> Name {
   if name == from { to } else { name }
 }
 
-// What a failure is called after a rename. The name `to` meant nothing before, as `from` does now.
-pub spec fn swapped(name: Name, from: Name, to: Name) -> Name {
-  if name == from { to } else if name == to { from } else { name }
-}
-
 // Whether this is the stage `was`, with the same groups, and `to` on each block that had `from`.
 pub spec fn Stage.is_renamed(self, was: Stage, from: Name, to: Name) -> Bool {
   match was {

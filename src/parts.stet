@@ -3,7 +3,7 @@
 part proofs/parts
 
 import json { Json }
-import ./diagram { Name, swapped }
+import ./diagram { Name }
 import ./odds { Odds }
 
 pub data Part { odds: Odds? = none, supplies: List<Name> = [] }
@@ -19,12 +19,16 @@ pub fn supplies_of(parts: Parts, name: Name) -> List<Name> {
   if parts.get(name) is some(part) { part.supplies } else { [] }
 }
 
+pub spec fn is_circled(parts: Parts, name: Name, supply: Name) -> Bool {
+  parts.get(name) is some(part) and part.supplies.has(supply)
+}
+
 pub spec fn is_supply(parts: Parts, name: Name) -> Bool {
   any _, part in parts { part.supplies.has(name) }
 }
 
 // Whether `supply` is the part `name`, or powers it through at most so many circles.
-spec fn feeds(parts: Parts, supply: Name, name: Name, hops: Int) -> Bool {
+pub spec fn feeds(parts: Parts, supply: Name, name: Name, hops: Int) -> Bool {
   decreases max(hops, 0)
 
   supply == name
@@ -33,7 +37,7 @@ spec fn feeds(parts: Parts, supply: Name, name: Name, hops: Int) -> Bool {
     })
 }
 
-spec data Hops { count: Int }
+pub spec data Hops { count: Int }
 
 // Whether the part `name` stops when `other` fails.
 pub spec fn relies_on(parts: Parts, name: Name, other: Name) -> Bool {

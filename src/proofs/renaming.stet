@@ -65,7 +65,7 @@ proof fn renaming_keeps_failures(now: Design, was: Design, from: Name, to: Name)
     }
   } by {
     renaming_keeps_circles(now, was, name, from, to)
-    parts.renaming_keeps_reliance(now.parts, was.parts, name, other, from, to)
+    renaming_keeps_reliance(now.parts, was.parts, name, other, from, to)
   }
 
   prove every a: Name, b: Name {
@@ -79,7 +79,7 @@ proof fn renaming_keeps_failures(now: Design, was: Design, from: Name, to: Name)
 proof fn renaming_keeps_circles(now: Design, was: Design, name: Name, from: Name, to: Name) {
   require is_fair_rename(now, was, from, to), was.draws(name)
 
-  claim parts.keeps_circles(now.parts, was.parts, name, from, to)
+  claim keeps_circles(now.parts, was.parts, name, from, to)
 }
 
 proof fn renamed_chain_fails_alike(
@@ -114,6 +114,75 @@ proof fn renamed_chain_fails_alike(
       } by {
         renamed_chain_fails_alike(new_group.branches[row], branch, after, before, from, to, a, b)
       }
+    }
+  }
+}
+
+// Whether the part `name`, and every supply, has the same supplies after a rename.
+spec fn keeps_circles(parts: Parts, were: Parts, name: Name, from: Name, to: Name) -> Bool {
+  every powered: Name, supply: Name {
+    if powered == name or is_supply(were, powered) {
+      is_circled(parts, swapped(powered, from, to), swapped(supply, from, to))
+        == is_circled(were, powered, supply)
+    }
+  }
+}
+
+proof fn renaming_keeps_reliance(
+  parts: Parts,
+  were: Parts,
+  name: Name,
+  other: Name,
+  from: Name,
+  to: Name,
+) {
+  require keeps_circles(parts, were, name, from, to)
+
+  claim relies_on(parts, swapped(name, from, to), swapped(other, from, to))
+    == relies_on(were, name, other)
+
+  prove every hops: Hops {
+    feeds(parts, swapped(other, from, to), swapped(name, from, to), hops.count)
+      == feeds(were, other, name, hops.count)
+  } by {
+    renaming_keeps_feeding(parts, were, other, name, from, to, hops)
+  }
+}
+
+proof fn renaming_keeps_feeding(
+  parts: Parts,
+  were: Parts,
+  supply: Name,
+  name: Name,
+  from: Name,
+  to: Name,
+  hops: Hops,
+) {
+  require keeps_circles(parts, were, name, from, to)
+  decreases max(hops.count, 0)
+
+  claim feeds(parts, swapped(supply, from, to), swapped(name, from, to), hops.count)
+    == feeds(were, supply, name, hops.count)
+
+  if hops.count > 0 {
+    spec fewer = Hops { count: hops.count - 1 }
+    prove every between, part in were {
+      if part.supplies.has(supply) and feeds(were, between, name, fewer.count) {
+        feeds(parts, swapped(supply, from, to), swapped(name, from, to), hops.count)
+      }
+    } by {
+      renaming_keeps_feeding(parts, were, between, name, from, to, fewer)
+    }
+
+    prove every between, part in parts {
+      if part.supplies.has(swapped(supply, from, to))
+          and feeds(parts, between, swapped(name, from, to), fewer.count) {
+        feeds(were, supply, name, hops.count)
+      }
+    } by {
+      spec was = swapped(between, from, to)
+      renaming_keeps_feeding(parts, were, was, name, from, to, fewer)
+      prove is_circled(were, was, supply)
     }
   }
 }
