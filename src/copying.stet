@@ -2,7 +2,7 @@
 part proofs/copying
 
 import ./design { Design }
-import ./diagram { Chain, Group, Name, Stage }
+import ./diagram { Name, Stage, is_relabeled }
 import ./parts { Hops, Part, Parts, feeds, is_circled, is_supply, odds_of, relies_on, supplies_of }
 import ./selection { Selection }
 import ./service { carries_despite, survives_all }
@@ -46,19 +46,6 @@ spec fn are_new(copies: Copies, design: Design) -> Bool {
   }
 }
 
-// Whether `now` has the groups of `was`, with each part's copy in place of that part.
-spec fn is_copy(now: [Stage], was: [Stage], copies: Copies) -> Bool {
-  now.size == was.size and every at, stage in was {
-    match stage {
-      :block(original) => now[at] is :block(name) and copies.get(original) == name
-      :group(before) => now[at] is :group(after)
-        and after.needed == before.needed
-        and after.branches.size == before.branches.size
-        and every row, branch in before.branches { is_copy(after.branches[row], branch, copies) }
-    }
-  }
-}
-
 // Whether what's selected in `now` is a copy of `originals`, with all their odds and circles.
 spec fn selects_copy(
   now: Design,
@@ -70,7 +57,7 @@ spec fn selects_copy(
   branch = selection.reached_by(now.chain, selected.path)
   selected.start == 0
     and selected.end == branch.size
-    and is_copy(branch, originals, copies)
+    and is_relabeled(branch, originals, copies)
     and are_new(copies, was)
     and every original, name in copies { are_alike(now.parts, name, was.parts, original) }
 }
@@ -91,7 +78,7 @@ pub fn with_copy(design: Design, selected: Selection) -> (Design, Selection) {
   var drawing = Sheet { root: design.chain, selected }
   chosen = selected.parts(design.chain)
   copies = name_copies(design, design.parts_in_use().filter(name => chosen.has(name)))
-  drawing.add_spare(copied(drawing.stages(), copies))
+  drawing.add_spare(diagram.relabeled(drawing.stages(), copies))
 
   // A copy has an entry even if there's nothing in it, which keeps its number once it's erased.
   var known = copy design.parts
@@ -123,18 +110,6 @@ pub fn shared_parts(design: Design, selected: Selection, listed: [Name]) -> List
   (chosen, drawn) = (selected.parts(design.chain), diagram.times_drawn(design.chain))
   supplies = Set.of(listed.flat_map(name => supplies_of(design.parts, name)))
   listed.filter(name => chosen.has(name) and (chosen[name] < drawn[name] or supplies.has(name)))
-}
-
-fn copied(chain: [Stage], copies: Copies) -> Chain {
-  claim is_copy(result, chain, copies)
-
-  chain.map(stage => match stage {
-    :block(name) => Stage.block(copies[name])
-    :group(group) => :group(Group {
-      needed: group.needed,
-      branches: group.branches.map(branch => copied(branch, copies)),
-    })
-  })
 }
 
 // Each copy takes the lowest number that's free, so an earlier original gets a lower one.

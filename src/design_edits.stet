@@ -97,8 +97,9 @@ pub fn Design.rename(edit self, from: Name, to: Name) {
     }
   }
 
+  names = Map.of(diagram.block_names(@chain), name => (name, new_name(name, from, to)))
   @parts = kept
-  @chain = diagram.renamed(@chain, from, to)
+  @chain = diagram.relabeled(@chain, names)
 }
 
 // What a failure is called after a rename. The name `to` meant nothing before, as `from` does now.

@@ -101,14 +101,37 @@ pub spec fn is_renamed(chain: [Stage], was: [Stage], from: Name, to: Name) -> Bo
   chain.size == was.size and every at, stage in was { chain[at].is_renamed(stage, from, to) }
 }
 
-pub fn renamed(chain: [Stage], from: Name, to: Name) -> Chain {
-  claim is_renamed(result, chain, from, to)
+// Whether `now` has the groups of `was`, with each block under the name that `names` has for it.
+pub spec fn is_relabeled(now: [Stage], was: [Stage], names: Map<Name, Name>) -> Bool {
+  now.size == was.size and every at, stage in was {
+    match stage {
+      :block(original) => now[at] is :block(name) and names.get(original) == name
+      :group(before) => now[at] is :group(after)
+        and after.needed == before.needed
+        and after.branches.size == before.branches.size
+        and every row, branch in before.branches {
+          is_relabeled(after.branches[row], branch, names)
+        }
+    }
+  }
+}
+
+// The same drawing with other names on its blocks. `names` has one for every part that's drawn.
+pub fn relabeled(chain: [Stage], names: Map<Name, Name>) -> Chain {
+  claim is_relabeled(result, chain, names)
+
+  // So it makes a rename, if that's what `names` holds.
+  claim every from: Name, to: Name {
+    if every name, label in names { label == new_name(name, from, to) } {
+      is_renamed(result, chain, from, to)
+    }
+  }
 
   chain.map(stage => match stage {
-    :block(name) => Stage.block(new_name(name, from, to))
+    :block(name) => Stage.block(names[name])
     :group(group) => :group(Group {
       needed: group.needed,
-      branches: group.branches.map(branch => renamed(branch, from, to)),
+      branches: group.branches.map(branch => relabeled(branch, names)),
     })
   })
 }
