@@ -3,10 +3,17 @@
 // A chance of failing. It's an exact decimal, so that equal odds tie exactly.
 pub type Odds = Decimal(12) where 0 <= it <= 1
 
-// The chance of one failure or of two together, in units of 10^-24.
+// The chance of one failure or of two together, in the units below.
 pub type Chance = i128
 
-const units_in_one = 1_000_000_000_000
+// Odds are a whole number of these units.
+pub const units_in_one = 1_000_000_000_000
+
+// The same for a Chance, which has twice as many places, so that it can hold any product of two.
+pub const chance_places = 24
+pub const chance_units_in_one = 1e24
+pub const chance_units_in_percent = 1e22
+
 const zero_characters = ascii_set("+-0.")
 
 pub fn complement(odds: Odds) -> Odds { Odds.units(units_in_one - odds.units) }
@@ -55,8 +62,8 @@ pub fn percent_text(chance: Chance) -> Text { rounded_percent(F64(chance)) }
 // The same, for a chance that needn't be a whole number of units. It's zero, or at least one unit.
 pub fn rounded_percent(chance: F64) -> Text {
   if chance == 0.0 { return "0%" }
-  percent = chance / 1e22
-  places = max(2 - percent.log10().floor().to_int_clamped(-22, 2), 0)
+  percent = chance / chance_units_in_percent
+  places = max(2 - percent.log10().floor().to_int_clamped(2 - chance_places, 2), 0)
   "{percent.to_fixed(places).without_trailing_zeros()}%"
 }
 
@@ -69,7 +76,7 @@ pub fn one_in_text(chance: Chance) -> Text { rounded_one_in(F64(chance)) }
 
 pub fn rounded_one_in(chance: F64) -> Text {
   if chance == 0.0 { return "never" }
-  one_in = 1e24 / chance
+  one_in = chance_units_in_one / chance
   if one_in < 100.0 { return "1 in {one_in.to_fixed(1).without_trailing_zeros()}" }
   if one_in < 1e9 { return "1 in {one_in.to_fixed(0).with_commas()}" }
   exponent = one_in.log10().floor()

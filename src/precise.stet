@@ -2,7 +2,7 @@
 // either side, and thirty spares at long odds would make it zero. Nor will exact decimals, which
 // grow by twelve digits for each part. These keep about 30 digits, however small they get.
 import big { Integer }
-import ./odds { Odds }
+import ./odds { Odds, units_in_one }
 
 // The number is (high + low) * 2^(scale_bits * scale), where `low` is what `high` was rounded by.
 // Unless `high` is zero it's between 1 / band and band, so no product leaves a float's range.
@@ -16,9 +16,9 @@ pub const zero = Precise { high: 0.0, low: 0.0, scale: 0 }
 pub const one = Precise { high: 1.0, low: 0.0, scale: 0 }
 
 pub fn Precise.of(odds: Odds) -> Precise {
-  units = F64(odds.units)
-  high = units / 1e12
-  Precise { high, low: high.mul_add(-1e12, units) / 1e12, scale: 0 }
+  (units, in_one) = (F64(odds.units), F64(units_in_one))
+  high = units / in_one
+  Precise { high, low: high.mul_add(-in_one, units) / in_one, scale: 0 }
 }
 
 pub fn Precise.is_zero(self) -> Bool { @high == 0.0 }

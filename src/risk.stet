@@ -1,25 +1,15 @@
 // The odds of losing the service, by any combination of failures, and each part's share of them.
-import big { Integer }
 import unicode
 import ./budget { Budget }
 import ./decisions { Decisions, is_ordered }
 import ./diagram { Name, Stage }
+import ./figure { Figure, Range, Share }
 import ./odds { Odds }
 import ./ordering
 import ./parts { Parts, odds_of }
 import ./precise { Precise }
 import ./service { carries_despite }
 import ./shape { Shape }
-
-// A chance that's ready to show, in the units of odds.Chance. A tiny one is above zero, but below
-// the least that a pair can have.
-pub type Figure = about(F64) | tiny
-
-// `low` is the chance if the parts that have no estimate never fail, and `high` if they all do.
-pub data Range { low: Figure, high: Figure }
-
-// How much of the total would go if a part could never fail, in tenths of a percent.
-pub type Share = Int where 0 <= it <= 1_000
 
 // There's no share while any estimate is missing.
 pub data PartFigures { share: Share?, if_it_fails: Range }
@@ -107,60 +97,36 @@ fn weigh(questions: Decisions, estimates: [Odds]) -> Weighing {
   Weighing { total: danger[questions.start], failing, working, swings }
 }
 
+fn Weighing.share(self, part: Size) -> Share {
+  figure.share_of(@failing[part].times(@swings[part]), @total)
+}
+
 fn Weighing.after_failure(self, part: Size) -> Precise {
   @total.plus(@working[part].times(@swings[part]))
 }
 
-// It's rounded twice, first to drop the arithmetic's errors, so that a tie always goes up.
-fn Weighing.share(self, part: Size) -> Share {
-  if @total.is_zero() { return 0 }
-  fine = @failing[part].times(@swings[part]).fraction_of(@total, places) else panic("it isn't zero")
-  tenths = fine.div_rounded(Integer.from_int(10).pow(places - 3), :half_up)
-  tenths?.to_int() else panic("no drop is larger than the total")
-}
-
-fn Range.of(low: Precise, high: Precise) -> Range {
-  Range { low: Figure.of(low), high: Figure.of(high) }
-}
-
-// An odds.Chance has this many places.
-const places = 24
-
-// Rounding to as many digits as a pair's odds can have drops the arithmetic's errors, which are far
-// smaller. So a total that's exactly some row's odds reads just as that row does, even at a tie.
-fn Figure.of(chance: Precise) -> Figure {
-  if chance.is_zero() { return :about(0.0) }
-  fine = chance.fraction_of(precise.one, 2 * places) else panic("one isn't zero")
-  spare_digits = fine.decimal().size - places
-  if spare_digits <= 0 { return :tiny }
-  ten = Integer.from_int(10)
-  step = ten.pow(spare_digits)
-  kept = fine.div_rounded(step, :half_even) else panic("a power of ten isn't zero")
-  :about(kept.mul(step).divide_to_float(ten.pow(places)) else panic("a chance fits a float"))
-}
-
-fn Figure.percent_text(self) -> Text {
-  match self {
-    :about(chance) => odds.rounded_percent(chance)
+fn percent_text(chance: Figure) -> Text {
+  match chance {
+    :about(units) => odds.rounded_percent(units)
     :tiny => "<{odds.percent_text(1)}"
   }
 }
 
-fn Figure.one_in_text(self) -> Text {
-  match self {
-    :about(chance) => odds.rounded_one_in(chance)
+fn one_in_text(chance: Figure) -> Text {
+  match chance {
+    :about(units) => odds.rounded_one_in(units)
     :tiny => "less than {odds.one_in_text(1)}"
   }
 }
 
-fn Range.text(self) -> Text {
-  (low, high) = (@low.percent_text(), @high.percent_text())
+fn range_text(range: Range) -> Text {
+  (low, high) = (percent_text(range.low), percent_text(range.high))
   if low == high { low } else { "{low} to {high}" }
 }
 
 fn Figures.total_text(self) -> Text {
-  if @missing_estimates == 0 { return "{@total.text()} ({@total.low.one_in_text()})" }
-  "{@total.text()} ({@missing_estimates.with_noun("part has", "parts have")} no estimate)"
+  if @missing_estimates == 0 { return "{range_text(@total)} ({one_in_text(@total.low)})" }
+  "{range_text(@total)} ({@missing_estimates.with_noun("part has", "parts have")} no estimate)"
 }
 
 // The line that gives the total, which an empty drawing doesn't have.
@@ -186,7 +152,7 @@ pub fn Risk.share_text(self, name: Name) -> Text {
 }
 
 pub fn Risk.if_it_fails_text(self, name: Name) -> Text {
-  if @of_part(name) is some(part) { part.if_it_fails.text() } else { "?" }
+  if @of_part(name) is some(part) { range_text(part.if_it_fails) } else { "?" }
 }
 
 // The table of parts, to print. The sort is stable, so equal shares keep the order of `names`.

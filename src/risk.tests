@@ -1,3 +1,4 @@
+import big { Integer }
 import random
 import ./design { Design }
 import ./model
@@ -196,9 +197,9 @@ test "each part's figures are what the model gives when it never fails, and when
   expect Set.of(known.by_part.keys()) == Set.of(names)
   for name in names {
     PartFigures { share, if_it_fails } = known.by_part[name]
-    for (figure, unknown) in [(if_it_fails.low, Odds(0)), (if_it_fails.high, Odds(1))] {
+    for (bound, unknown) in [(if_it_fails.low, Odds(0)), (if_it_fails.high, Odds(1))] {
       changes = missing.map(other => (other, unknown)) + [(name, Odds(1))]
-      expect is_close(figure, truth.nearest(truth.total(changes)))
+      expect is_close(bound, truth.nearest(truth.total(changes)))
     }
 
     drop = total.sub(truth.total([(name, Odds(0))]))
