@@ -9,6 +9,7 @@ import ./risk { Risk }
 import ./selection { Direction, Selection }
 import ./sheet { Refusal, Sheet }
 import ./spelling
+import ./wording
 
 // A design with its results. It can't be changed, so the results are never stale.
 pub type Study {
@@ -21,7 +22,7 @@ pub type Study {
   claim @design.has_one_spelling() and @design.has_tidy_names()
   claim report.findings(@design.chain, @design.parts) returns _
   claim @findings == report.findings(@design.chain, @design.parts)
-  claim @summary == report.summary(@findings)
+  claim @summary == wording.summary(@findings)
   claim @parts_in_use == @design.parts_in_use()
   claim identical(@risk, Risk.of(@design.chain, @design.parts))
 
@@ -33,7 +34,7 @@ fn Study.new(take design: Design) -> Study {
   design.check_names() catch _ { panic("each name is resolved before it's put in a design") }
   findings = report.findings(design.chain, design.parts)
   Study {
-    summary: report.summary(findings),
+    summary: wording.summary(findings),
     findings,
     parts_in_use: design.parts_in_use(),
     risk: Risk.of(design.chain, design.parts),

@@ -1,15 +1,18 @@
 // Rounds precise numbers to the figures that are kept and shown.
 import big { Integer }
-import ./odds { chance_places }
+import ./odds { Chance, chance_places }
 import ./precise { Precise }
 
 // A chance that's ready to show, in the units of odds.Chance. A tiny one is above zero, but below
 // the least that a pair can have.
 pub type Figure = about(F64) | tiny
 
+// A row's odds, or an estimate, need no rounding but a float's own.
+pub fn Figure.of_chance(chance: Chance) -> Figure { :about(F64(chance)) }
+
 // Rounding to as many digits as a pair's odds can have drops the arithmetic's errors, which are far
 // smaller. So a total that's exactly some row's odds reads just as that row does, even at a tie.
-pub fn Figure.of(chance: Precise) -> Figure {
+pub fn Figure.of_precise(chance: Precise) -> Figure {
   if chance.is_zero() { return :about(0.0) }
   fine = chance.fraction_of(precise.one, 2 * chance_places) else panic("one isn't zero")
   spare_digits = fine.decimal().size - chance_places
@@ -24,7 +27,7 @@ pub fn Figure.of(chance: Precise) -> Figure {
 pub data Range { low: Figure, high: Figure }
 
 pub fn Range.of(low: Precise, high: Precise) -> Range {
-  Range { low: Figure.of(low), high: Figure.of(high) }
+  Range { low: Figure.of_precise(low), high: Figure.of_precise(high) }
 }
 
 // How much of the total would go if a part could never fail, in tenths of a percent.

@@ -9,8 +9,7 @@ import system
 import extra/term_ui as ui
 import ./app { App }
 import ./design { Design }
-import ./report
-import ./risk { Risk }
+import ./printout
 import ./screen
 import ./split_key { KeyFront }
 import ./storage { DesignFile }
@@ -125,18 +124,11 @@ fn save_or_print(edit state: State) -> Bool {
   true
 }
 
-fn report_text(saved: Design) -> Text {
-  failures = report.as_text(report.findings(saved.chain, saved.parts))
-  overall = Risk.of(saved.chain, saved.parts)
-  headline = overall.headline() else return failures
-  "{headline}\n{failures}\n{overall.table_text(saved.parts_in_use(), saved.parts)}"
-}
-
 fn print_report(file: DesignFile, saved: Design) -> u8 {
   claim never uses files
 
   if not file.exists() { return complain("there's no file {file.path.display()}") }
-  io.write_stdout(report_text(saved)) catch e { return complain("can't print the report: {e}") }
+  io.write_stdout(printout.text(saved)) catch e { return complain("can't print the report: {e}") }
 
   0
 }

@@ -1,4 +1,4 @@
-// The analyst's estimates: reading them as she types them, and showing them.
+// The analyst's estimates, and how they're read as she types them.
 
 // A chance of failing. It's an exact decimal, so that equal odds tie exactly.
 pub type Odds = Decimal(12) where 0 <= it <= 1
@@ -51,34 +51,4 @@ fn read_with_commas(text: Str) -> F64? {
   plain = text.replace(",", "")
   number = try plain.to_float()
   if plain == text or plain.with_commas() == text { number } else { none }
-}
-
-// Every digit of an estimate, in a form that `parse` reads back.
-pub fn exact_text(odds: Odds) -> Text { "{(odds * 100).text().without_trailing_zeros()}%" }
-
-// A percentage, to three significant digits.
-pub fn percent_text(chance: Chance) -> Text { rounded_percent(F64(chance)) }
-
-// The same, for a chance that needn't be a whole number of units. It's zero, or at least one unit.
-pub fn rounded_percent(chance: F64) -> Text {
-  if chance == 0.0 { return "0%" }
-  percent = chance / chance_units_in_percent
-  places = max(2 - percent.log10().floor().to_int_clamped(2 - chance_places, 2), 0)
-  "{percent.to_fixed(places).without_trailing_zeros()}%"
-}
-
-pub fn estimate_text(estimate: Odds?) -> Text {
-  if estimate is some(known) { percent_text(alone(known)) } else { "?" }
-}
-
-// The same chance as "1 in 2,500", which is easier to compare when it's small.
-pub fn one_in_text(chance: Chance) -> Text { rounded_one_in(F64(chance)) }
-
-pub fn rounded_one_in(chance: F64) -> Text {
-  if chance == 0.0 { return "never" }
-  one_in = chance_units_in_one / chance
-  if one_in < 100.0 { return "1 in {one_in.to_fixed(1).without_trailing_zeros()}" }
-  if one_in < 1e9 { return "1 in {one_in.to_fixed(0).with_commas()}" }
-  exponent = one_in.log10().floor()
-  "1 in {(one_in / F64(10).pow(exponent)).to_fixed(1).without_trailing_zeros()}e{exponent.to_fixed(0)}"
 }

@@ -6,10 +6,10 @@
 import extra/tui { Color, Frame, Style, display_width }
 import ./design { Design }
 import ./diagram { Group, Name, Stage }
-import ./odds
 import ./outage { Outage }
 import ./parts { Parts, lifelines, odds_of, supplies_of }
 import ./selection { Selection, Turn }
+import ./wording
 
 data Mark { column: Int, row: Int, text: Text, style: Style }
 
@@ -164,7 +164,7 @@ fn Painter.is_unpowered(self, name: Name) -> Bool {
 
 // The part's odds, and how many times it's drawn if that's more than once.
 fn Painter.caption(self, name: Name) -> Text {
-  estimate = odds.estimate_text(odds_of(@parts, name))
+  estimate = wording.rounded_estimate(odds_of(@parts, name))
   if @times_drawn[name] > 1 { "{estimate} ×{@times_drawn[name]}" } else { estimate }
 }
 

@@ -3,9 +3,11 @@ import extra/term_ui as ui
 import extra/tui { Style }
 import ./app { App, Question }
 import ./diagram { Name }
+import ./figure { Figure }
 import ./odds
 import ./parts
 import ./spelling { key_of }
+import ./wording
 
 pub fn show(edit state: App, question: Question) {
   ui.row(gap: 1, () => {
@@ -60,11 +62,12 @@ fn hint(state: App, question: Question) -> Text {
 // "0.5" is a half and not half a percent, so this shows how the answer is being read.
 fn odds_hint(state: App, names: [Name]) -> Text {
   if odds.parse(state.answer) is some(typed) {
-    return "That's {odds.exact_text(typed)}, or {odds.one_in_text(odds.alone(typed))}."
+    one_in = wording.one_in(Figure.of_chance(odds.alone(typed)))
+    return "That's {wording.exact_estimate(typed)}, or {one_in}."
   }
 
   if names is [name] and parts.odds_of(state.study.design.parts, name) is some(known) {
-    return "It's {odds.exact_text(known)} now. Type new odds, or ? for no estimate."
+    return "It's {wording.exact_estimate(known)} now. Type new odds, or ? for no estimate."
   }
 
   "Such as 2%, 0.02 or 1 in 50."

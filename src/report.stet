@@ -1,7 +1,6 @@
 // Ranks the failures by the analyst's odds.
 part proofs/report
 
-import unicode
 import ./analysis { Failure, belongs }
 import ./diagram { Name, Stage }
 import ./odds { Chance }
@@ -128,34 +127,4 @@ fn comes_before(a: Finding, b: Finding) -> Bool {
     (:pair(_, _), :single(_)) => false
     (:pair(a1, a2), :pair(b1, b2)) => a1 < b1 or (a1 == b1 and a2 < b2)
   }
-}
-
-pub const headings: List<Text> = ["#", "Kind", "Odds", "", "Failure"]
-
-// A row of the report, with a cell for each heading.
-pub fn Finding.cells(self, rank: Int) -> List<Text> {
-  [
-    "{rank}",
-    if @failure is :single(_) { "single" } else { "pair" },
-    match @rating {
-      :unknown => "?"
-      :at_most(chance) => "≤{odds.percent_text(chance)}"
-      :exactly(chance) => odds.percent_text(chance)
-    },
-    if @rating is :exactly(chance) { odds.one_in_text(chance) } else { "no estimate" },
-    @failure.names().join(" + "),
-  ]
-}
-
-pub fn summary(ranked: [Finding]) -> Text {
-  singles = ranked.count(finding => finding.failure is :single(_))
-  pairs = ranked.size - singles
-  "{singles.with_noun("single failure", "single failures")}, {pairs.with_noun("pair", "pairs")}"
-}
-
-// The whole report, to print.
-pub fn as_text(ranked: [Finding]) -> Text {
-  var rows: List<List<Text>> = [headings]
-  for at, finding in ranked { rows.push(finding.cells(at + 1)) }
-  "What would end the service: {summary(ranked)}\n\n{unicode.format_table(rows, [:right])}"
 }

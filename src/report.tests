@@ -1,15 +1,19 @@
-import ./design
+import ./design { Design }
 import ./notation { rated }
 import ./odds { Odds }
+import ./printout
 import ./spacing { squeezed_lines }
-
-fn findings_of(notation: Str, estimates: [(Name, Odds)]) -> List<Finding> {
-  drawing = rated(notation, estimates)
-  findings(drawing.chain, drawing.parts)
-}
+import ./wording
 
 fn order(notation: Str, estimates: [(Name, Odds)]) -> Text {
-  findings_of(notation, estimates).map(finding => finding.failure.names().join("+")).join(" ")
+  drawing = rated(notation, estimates)
+  findings(drawing.chain, drawing.parts).map(finding => finding.failure.names().join("+")).join(" ")
+}
+
+// The printed rows of failures, with single spaces.
+fn rows(drawing: Design) -> List<Text> {
+  lines = squeezed_lines(printout.text(drawing))[4..]
+  lines[..lines.find("") else panic("a blank line follows them")]
 }
 
 test "a likely pair outranks an unlikely single failure" {
@@ -31,31 +35,16 @@ test "ties go to single failures, and then by name" {
   ]) == "Y Z A+B B+C"
 }
 
-test "the printed report" {
-  expect as_text(findings_of("A (B | C) D", [("A", 0.001), ("B", 0.1), ("C", 0.2)])).lines() == [
-    "What would end the service: 2 single failures, 1 pair",
-    "",
-    "#  Kind    Odds               Failure",
-    "1  single  ?     no estimate  D",
-    "2  pair    2%    1 in 50      B + C",
-    "3  single  0.1%  1 in 1,000   A",
-  ]
-}
-
-// The printed rows, with single spaces.
-fn rows(ranked: [Finding]) -> List<Text> { squeezed_lines(as_text(ranked))[3..] }
-
 test "a pair with one estimate doesn't outrank a failure that must be likelier" {
-  expect rows(findings_of("Amp (RxA | RxB)", [("Amp", 0.5), ("RxA", 0.00001)]))
+  expect rows(rated("Amp (RxA | RxB)", [("Amp", 0.5), ("RxA", 0.00001)]))
     == ["1 single 50% 1 in 2 Amp", "2 pair ≤0.001% no estimate RxA + RxB"]
 }
 
 test "the example, without the odds of its buses" {
   var relay = design.example()
   relay.estimate(["Bus A", "Bus B"], none)
-  ranked = findings(relay.chain, relay.parts)
-  expect summary(ranked) == "4 single failures, 10 pairs"
-  expect rows(ranked)[..6] == [
+  expect wording.summary(findings(relay.chain, relay.parts)) == "4 single failures, 10 pairs"
+  expect rows(relay)[..6] == [
     "1 pair ? no estimate Bus A + Bus B",
     "2 pair ≤6% no estimate Bus B + Gyro 1",
     "3 pair ≤6% no estimate Bus B + Gyro 2",
@@ -67,7 +56,7 @@ test "the example, without the odds of its buses" {
 
 test "a pair with one estimate comes after the rated failures that have those odds" {
   estimates: List<(Name, Odds)> = [("Amp", 0.01), ("A", 0.01), ("Y", 0.1), ("Z", 0.1)]
-  expect rows(findings_of("Amp Clock (A | B) (Y | Z)", estimates)) == [
+  expect rows(rated("Amp Clock (A | B) (Y | Z)", estimates)) == [
     "1 single ? no estimate Clock",
     "2 single 1% 1 in 100 Amp",
     "3 pair 1% 1 in 100 Y + Z",
@@ -77,7 +66,7 @@ test "a pair with one estimate comes after the rated failures that have those od
 
 test "one estimate is rounded like any odds, whichever member has it, and even if it's 0 or 1" {
   estimates: List<(Name, Odds)> = [("A", 0), ("D", 0.123456), ("E", 1), ("Y", 0), ("Z", 1)]
-  expect rows(findings_of("(A | B) (C | D) (E | F) Y Z", estimates)) == [
+  expect rows(rated("(A | B) (C | D) (E | F) Y Z", estimates)) == [
     "1 single 100% 1 in 1 Z",
     "2 pair ≤100% no estimate E + F",
     "3 pair ≤12.3% no estimate C + D",

@@ -1,9 +1,8 @@
 // The odds of losing the service, by any combination of failures, and each part's share of them.
-import unicode
 import ./budget { Budget }
 import ./decisions { Decisions, is_ordered }
 import ./diagram { Name, Stage }
-import ./figure { Figure, Range, Share }
+import ./figure { Range, Share }
 import ./odds { Odds }
 import ./ordering
 import ./parts { Parts, odds_of }
@@ -105,63 +104,9 @@ fn Weighing.after_failure(self, part: Size) -> Precise {
   @total.plus(@working[part].times(@swings[part]))
 }
 
-fn percent_text(chance: Figure) -> Text {
-  match chance {
-    :about(units) => odds.rounded_percent(units)
-    :tiny => "<{odds.percent_text(1)}"
-  }
-}
-
-fn one_in_text(chance: Figure) -> Text {
-  match chance {
-    :about(units) => odds.rounded_one_in(units)
-    :tiny => "less than {odds.one_in_text(1)}"
-  }
-}
-
-fn range_text(range: Range) -> Text {
-  (low, high) = (percent_text(range.low), percent_text(range.high))
-  if low == high { low } else { "{low} to {high}" }
-}
-
-fn Figures.total_text(self) -> Text {
-  if @missing_estimates == 0 { return "{range_text(@total)} ({one_in_text(@total.low)})" }
-  "{range_text(@total)} ({@missing_estimates.with_noun("part has", "parts have")} no estimate)"
-}
-
-// The line that gives the total, which an empty drawing doesn't have.
-pub fn Risk.headline(self) -> Text? {
-  total = match self {
-    :nothing_drawn => return none
-    :too_tangled => "too tangled to work out"
-    :worked_out(known) => known.total_text()
-  }
-
-  "Odds of losing the service: {total}"
-}
-
-fn Risk.of_part(self, name: Name) -> PartFigures? {
+// `name` has to be in the list of parts, here and below.
+pub fn Risk.of_part(self, name: Name) -> PartFigures? {
   if self is :worked_out(known) { known.by_part[name] } else { none }
 }
 
-// `name` has to be in the list of parts, here and below.
 pub fn Risk.share(self, name: Name) -> Share? { (try @of_part(name)).share }
-
-pub fn Risk.share_text(self, name: Name) -> Text {
-  if @share(name) is some(tenths) { "{tenths / 10}.{tenths % 10}%" } else { "?" }
-}
-
-pub fn Risk.if_it_fails_text(self, name: Name) -> Text {
-  if @of_part(name) is some(part) { range_text(part.if_it_fails) } else { "?" }
-}
-
-// The table of parts, to print. The sort is stable, so equal shares keep the order of `names`.
-pub fn Risk.table_text(self, names: [Name], parts: Parts) -> Text {
-  var rows: List<List<Text>> = [["Share", "Odds", "If it fails", "Part"]]
-  for name in names.sorted_by(name => @share(name).map(tenths => -tenths) else 0) {
-    estimate = odds.estimate_text(odds_of(parts, name))
-    rows.push([@share_text(name), estimate, @if_it_fails_text(name), name])
-  }
-
-  unicode.format_table(rows, [])
-}

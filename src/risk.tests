@@ -1,19 +1,21 @@
 import big { Integer }
 import random
 import ./design { Design }
+import ./figure { Figure }
 import ./model
 import ./notation { drawn, rated }
 import ./parts { Part }
 import ./samples { Bank, on_buses, random_banks, random_design }
+import ./wording
 
 fn Design.risk(self) -> Risk { Risk.of(@chain, @parts) }
 
 fn Design.total(self) -> Text {
-  (@risk().headline() else "").trim_prefix("Odds of losing the service: ")
+  (wording.headline(@risk()) else "").trim_prefix("Odds of losing the service: ")
 }
 
-expect design.example().risk().headline() == "Odds of losing the service: 4.16% (1 in 24.1)"
-expect Design {}.risk().headline() is none
+expect wording.headline(design.example().risk()) == "Odds of losing the service: 4.16% (1 in 24.1)"
+expect wording.headline(Design {}.risk()) is none
 
 fn three_spares() -> Design {
   rated("Amp (X | Y | Z)", [("Amp", 0.01), ("X", 0.3), ("Y", 0.3), ("Z", 0.3)])
@@ -52,8 +54,8 @@ test "a total reads as 0% only if it's zero" {
 fn expect_total_to_read_as_its_row(a: Odds, b: Odds) {
   // C makes no difference, but for the errors of multiplying by its odds and adding up again.
   pair = rated("(C A | A | B C | B)", [("A", a), ("B", b), ("C", 0.123456789)])
-  chance = odds.together(a, b)
-  expect pair.total() == "{odds.percent_text(chance)} ({odds.one_in_text(chance)})"
+  chance = Figure.of_chance(odds.together(a, b))
+  expect pair.total() == "{wording.percent(chance)} ({wording.one_in(chance)})"
 }
 
 test "a total that's one pair reads as its row" (a: Odds, b: Odds) {
@@ -154,7 +156,7 @@ test "a range goes from never failing to always failing, and holds the true chan
 
 // A part's share, and the total if it fails.
 fn Design.part(self, name: Name) -> Text {
-  "{@risk().share_text(name)} {@risk().if_it_fails_text(name)}"
+  "{wording.share(@risk(), name)} {wording.if_it_fails(@risk(), name)}"
 }
 
 test "spares that are in no row of the report can have the largest share" {

@@ -4,14 +4,13 @@ import extra/tui { Key, Style }
 import ./app { App }
 import ./diagram { Name }
 import ./help
-import ./odds
 import ./outage { Outage }
 import ./parts { Parts }
 import ./picture { Picture, Point }
 import ./prompt
-import ./report
 import ./selection { Direction }
 import ./split_key { KeyFront }
+import ./wording { finding_headings }
 
 table Arrow | direction: Direction | key: Key | letter: Char | capital: Char {
   left      | :left                | :left    | 'h'          | 'H'
@@ -21,11 +20,11 @@ table Arrow | direction: Direction | key: Key | letter: Char | capital: Char {
 }
 
 const report_columns = [
-  ui.TableColumn { title: report.headings[0], width: :fit, align: :right },
-  ui.TableColumn { title: report.headings[1], width: :fixed(6) },
-  ui.TableColumn { title: report.headings[2], width: :fit },
-  ui.TableColumn { title: report.headings[3], width: :fit },
-  ui.TableColumn { title: report.headings[4] },
+  ui.TableColumn { title: finding_headings[0], width: :fit, align: :right },
+  ui.TableColumn { title: finding_headings[1], width: :fixed(6) },
+  ui.TableColumn { title: finding_headings[2], width: :fit },
+  ui.TableColumn { title: finding_headings[3], width: :fit },
+  ui.TableColumn { title: finding_headings[4] },
 ]
 
 // A row of the report may be cut short, so there's room under the drawing for two long names.
@@ -50,7 +49,7 @@ pub fn show(edit state: App, edit key_front: KeyFront?, title: Str) {
   split_key.keep_time(edit key_front)
   if state.save_problem is some(problem) { ui.label("Not saved: {problem}", style: warning) }
   ui.panel(title, height: :fill, () => drawing(edit state))
-  if state.study.risk.headline() is some(total) { ui.text(total, style: figure) }
+  if wording.headline(state.study.risk) is some(total) { ui.text(total, style: figure) }
   ui.row(height: :percent(38), () => {
     ui.panel(
       "Ends the service: {state.study.summary}",
@@ -95,7 +94,7 @@ fn status_line(state: App) {
   if ui.has_focus("parts") and state.chosen_part() is some(name) {
     return ui.row(gap: 2, () => {
       ui.label(part_description(state.study.design.parts, name), width: :fill)
-      ui.label("Total if it fails: {state.study.risk.if_it_fails_text(name)}", style: figure)
+      ui.label("Total if it fails: {wording.if_it_fails(state.study.risk, name)}", style: figure)
     })
   }
 
@@ -120,7 +119,7 @@ fn report_note(state: App) -> Text {
 
 // The drawing only shows a part's own supplies, so this names those further up too.
 fn part_description(known: Parts, name: Name) -> Text {
-  estimate = parts.odds_of(known, name).map(odds.exact_text) else "no estimate"
+  estimate = parts.odds_of(known, name).map(wording.exact_estimate) else "no estimate"
   supplies = parts.lifelines(known, name).filter(other => other != name)
   power = if supplies.is_empty() { "" } else { ", needs power from {supplies.join(" and ")}" }
   "{name}: {estimate}{power}"
@@ -239,7 +238,8 @@ fn findings_list(edit state: App) {
     (at, column) => {
       finding = findings[at]
       style = Style { color: if finding.failure is :single(_) { :red } else { :usual } }
-      ui.label(finding.cells(at + 1)[column], style: style, align: report_columns[column].align)
+      cells = wording.finding_cells(finding, at + 1)
+      ui.label(cells[column], style: style, align: report_columns[column].align)
     },
   )
 
@@ -251,8 +251,9 @@ fn parts_list(edit state: App) {
   state.part_row = ui.list("parts", names.size, state.part_row, at => ui.row(gap: 1, () => {
     estimate = parts.odds_of(state.study.design.parts, names[at])
     ui.label(names[at], width: :fill)
-    ui.label(odds.estimate_text(estimate), style: if estimate is none { warning } else { Style {} })
-    ui.label(state.study.risk.share_text(names[at]).pad_start(share_columns))
+    style = if estimate is none { warning } else { Style {} }
+    ui.label(wording.rounded_estimate(estimate), style: style)
+    ui.label(wording.share(state.study.risk, names[at]).pad_start(share_columns))
   }))
 
   outage_keys(edit state)

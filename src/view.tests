@@ -1,6 +1,7 @@
 // The screen as a whole. Each view_*.tests file has the tests of one subject.
 import random
 import ./design { Design }
+import ./report
 import ./risk
 import ./tester { Tester, down, example_after, left, right, up }
 

@@ -7,13 +7,14 @@ import ./parts
 import ./samples { nested, random_design }
 import ./sheet
 import ./tester { Tester, after_typing, down }
+import ./wording
 
 test "a copy of the antenna is its spare, and is one change to undo" {
   var tester = Tester(design.example())
   expect tester.press("d").text().contains("3 single failures, 11 pairs")
   expect tester.drawing().starts_with("(Antenna | Antenna #2) (Rx A")
   expect tester.part("Antenna #2") == parts.Part { odds: 0.001 }
-  expect tester.state.study.findings[13].cells(14)
+  expect wording.finding_cells(tester.state.study.findings[13], 14)
     == ["14", "pair", "0.0001%", "1 in 1,000,000", "Antenna + Antenna #2"]
   expect tester.shows_total("4.06% (1 in 24.6)")
   copied = copy tester.state.study.design
