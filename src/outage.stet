@@ -35,7 +35,8 @@ pub fn Outage.new(design: Design, failed: [Name]) -> Outage {
   Outage { failed, break_at: design.chain.find_where(stage => not stage.works(down)), down }
 }
 
-fn is_stopped(parts: Parts, name: Name, failed: [Name]) -> Bool {
+// Whether a block or a supply has failed, or has lost power.
+pub fn is_stopped(parts: Parts, name: Name, failed: [Name]) -> Bool {
   claim result == failed.any(cause => relies_on(parts, name, cause))
 
   lifelines(parts, name).any(needed => failed.has(needed))

@@ -6,8 +6,8 @@
 import extra/tui { Color, Frame, Style, display_width }
 import ./design { Design }
 import ./diagram { Group, Name, Stage }
-import ./outage { Outage }
-import ./parts { Parts, lifelines, odds_of, supplies_of }
+import ./outage { Outage, is_stopped }
+import ./parts { Parts, odds_of, supplies_of }
 import ./selection { Selection, Turn }
 import ./wording
 
@@ -102,7 +102,7 @@ fn Painter.chain(edit self, chain: [Stage], path: [Turn], left: Int, top: Int) -
           names.push(next)
         }
 
-        right = @circle(supplies, names, path, at, right, top)
+        right = @block_run(supplies, names, path, at, right, top)
         at += names.size
       }
     }
@@ -121,7 +121,7 @@ fn Painter.supplies(self, name: Name) -> List<Name> {
 }
 
 // Draws a run of blocks that starts at stage `first`, with a circle unless they have no supplies.
-fn Painter.circle(
+fn Painter.block_run(
   edit self,
   supplies: List<Name>,
   names: [Name],
@@ -130,36 +130,33 @@ fn Painter.circle(
   left: Int,
   top: Int,
 ) -> Int {
-  label = supplies.join(" & ")
-  inner = max(names.sum(name => @block_width(name) + 1) - 1, display_width(label))
-  var right = left
-  if not label.is_empty() {
-    color = @circle_color(supplies)
-    style = if @is_unpowered(names[0]) { stopped_style } else { Style { color } }
-    @put(left, top, "╭{centered(label, inner, "╌")}╮", style)
-    @put(left, top + 2, "╰{"╌".repeat(inner)}╯", style)
-    @put(left + inner + 1, top + 1, "┼", style)
-    right = @put(left, top + 1, "┼", style)
-  }
-
+  inner = max(names.sum(name => @block_width(name) + 1) - 1, display_width(circle_label(supplies)))
+  var right = if supplies.is_empty() { left } else { @circle(supplies, inner, left, top) }
   for offset, name in names {
     if offset > 0 { right = @wire(right, right + 1, top + 1) }
     right = @block(name, @selected.covers(path, first + offset), right, top)
   }
 
-  if label.is_empty() { right } else { @wire(right, left + inner + 1, top + 1) + 1 }
+  if supplies.is_empty() { right } else { @wire(right, left + inner + 1, top + 1) + 1 }
+}
+
+fn circle_label(supplies: [Name]) -> Text { supplies.join(" & ") }
+
+// Draws an empty circle with `inner` columns inside it, and returns the first of those.
+fn Painter.circle(edit self, supplies: List<Name>, inner: Int, left: Int, top: Int) -> Int {
+  color = @circle_color(supplies)
+  is_unpowered = supplies.any(supply => is_stopped(@parts, supply, @outage.failed))
+  style = if is_unpowered { stopped_style } else { Style { color } }
+  @put(left, top, "╭{centered(circle_label(supplies), inner, "╌")}╮", style)
+  @put(left, top + 2, "╰{"╌".repeat(inner)}╯", style)
+  @put(left + inner + 1, top + 1, "┼", style)
+  @put(left, top + 1, "┼", style)
 }
 
 fn Painter.circle_color(edit self, supplies: List<Name>) -> Color {
   @circles.push_unique(supplies)
   at = @circles.find(supplies) else panic("the circle was just added")
   circle_colors[at % circle_colors.size]
-}
-
-fn Painter.is_unpowered(self, name: Name) -> Bool {
-  supplies_of(@parts, name).any(supply => {
-    lifelines(@parts, supply).any(needed => @outage.failed.has(needed))
-  })
 }
 
 // The part's odds, and how many times it's drawn if that's more than once.
@@ -225,8 +222,8 @@ fn Painter.group(
 
   @is_spared = was_spared
   @signal = if is_broken { :dead } else { entering }
-  @bus(ends, left, "├", "└", entering.style)
-  @bus(ends, join, "┤", "┘", @signal.style)
+  @upright(ends, left, "├", "└", entering.style)
+  @upright(ends, join, "┤", "┘", @signal.style)
   if group.needed == 1 { return Extent { right: join + 1, bottom } }
 
   style = if is_broken { stopped_style } else { Style { color: :yellow } }
@@ -236,7 +233,7 @@ fn Painter.group(
 }
 
 // The upright line that joins one end of each branch.
-fn Painter.bus(edit self, ends: [BranchEnd], column: Int, tee: Str, corner: Str, style: Style) {
+fn Painter.upright(edit self, ends: [BranchEnd], column: Int, tee: Str, corner: Str, style: Style) {
   @put(column, ends[0].row, "┬", style)
   for at in 1..ends.size {
     for row in ends[at - 1].row + 1..ends[at].row { @put(column, row, "│", style) }

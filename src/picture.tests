@@ -91,6 +91,15 @@ test "an outage crosses out what has stopped, and the wire is dead from the brea
   ]
 }
 
+test "a circle shows as stopped when any of its supplies is, and not when its block fails" {
+  circles = circled([("A", "P"), ("A", "Q"), ("Q", "Sun")])
+  drawing = Design { chain: drawn("A"), parts: circles }
+  failed: Name = each("A", "P", "Q", "Sun")
+  edges =
+    Picture.of_outage(drawing, Outage(drawing, [failed])).marks.filter(mark => mark.text == "┼")
+  expect edges.size == 2 and edges.all(edge => (edge.style == stopped_style) == (failed != "A"))
+}
+
 test "OUT is cut off just when the service ends" (seed: u64) {
   var rng = random.new(seed)
   drawing = random_design(edit rng, depth: 2)

@@ -27,8 +27,9 @@ const report_columns = [
   ui.TableColumn { title: finding_headings[4] },
 ]
 
-// A row of the report may be cut short, so there's room under the drawing for two long names.
-const description_rows = 3
+// How far a notice, or the description of an outage, may wrap. A row of the report may be cut
+// short, so the description needs room for two long names.
+const max_message_rows = 3
 
 const share_columns = "100.0%".size
 
@@ -85,7 +86,7 @@ fn status_line(state: App) {
   if not state.notice.is_empty() {
     // It wraps, or a long name would push the warning about it off the screen.
     return ui.column(
-      height: :at_most(description_rows),
+      height: :at_most(max_message_rows),
       () => ui.text(state.notice, style: warning),
     )
   }
@@ -178,7 +179,7 @@ fn outage_canvas(state: App, outage: Outage) {
   })
 
   color: tui.Color = if outage.break_at is none { :green } else { :red }
-  ui.column(height: :at_most(description_rows), () => {
+  ui.column(height: :at_most(max_message_rows), () => {
     ui.text(outage.description(), style: Style { color, bold: true }, align: :center)
   })
 }
