@@ -100,6 +100,9 @@ pub fn Design.rename(edit self, from: Name, to: Name) {
   names = Map.of(diagram.block_names(@chain), name => (name, new_name(name, from, to)))
   @parts = kept
   @chain = diagram.relabeled(@chain, names)
+
+  // The lemmas above need this, and are slow to find it for themselves.
+  prove is_fair_rename(self, old self, from, to)
 }
 
 // What a failure is called after a rename. The name `to` meant nothing before, as `from` does now.
