@@ -130,8 +130,9 @@ fn Painter.block_run(
   left: Int,
   top: Int,
 ) -> Int {
-  inner = max(names.sum(name => @block_width(name) + 1) - 1, display_width(circle_label(supplies)))
-  var right = if supplies.is_empty() { left } else { @circle(supplies, inner, left, top) }
+  label = supplies.join(" & ")
+  inner = max(names.sum(name => @block_width(name) + 1) - 1, display_width(label))
+  var right = if supplies.is_empty() { left } else { @circle(supplies, label, inner, left, top) }
   for offset, name in names {
     if offset > 0 { right = @wire(right, right + 1, top + 1) }
     right = @block(name, @selected.covers(path, first + offset), right, top)
@@ -140,14 +141,19 @@ fn Painter.block_run(
   if supplies.is_empty() { right } else { @wire(right, left + inner + 1, top + 1) + 1 }
 }
 
-fn circle_label(supplies: [Name]) -> Text { supplies.join(" & ") }
-
 // Draws an empty circle with `inner` columns inside it, and returns the first of those.
-fn Painter.circle(edit self, supplies: List<Name>, inner: Int, left: Int, top: Int) -> Int {
+fn Painter.circle(
+  edit self,
+  supplies: List<Name>,
+  label: Str,
+  inner: Int,
+  left: Int,
+  top: Int,
+) -> Int {
   color = @circle_color(supplies)
   is_unpowered = supplies.any(supply => is_stopped(@parts, supply, @outage.failed))
   style = if is_unpowered { stopped_style } else { Style { color } }
-  @put(left, top, "╭{centered(circle_label(supplies), inner, "╌")}╮", style)
+  @put(left, top, "╭{centered(label, inner, "╌")}╮", style)
   @put(left, top + 2, "╰{"╌".repeat(inner)}╯", style)
   @put(left + inner + 1, top + 1, "┼", style)
   @put(left, top + 1, "┼", style)

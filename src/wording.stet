@@ -47,17 +47,19 @@ pub const finding_headings: List<Text> = ["#", "Kind", "Odds", "", "Failure"]
 
 // A row of the report, with a cell for each heading.
 pub fn finding_cells(finding: Finding, rank: Int) -> List<Text> {
-  (as_percent, as_one_in): (Text, Text) = match finding.rating {
-    :unknown => ("?", "no estimate")
-    :at_most(chance) => ("≤{percent(Figure.of_chance(chance))}", "no estimate")
-    :exactly(chance) => (percent(Figure.of_chance(chance)), one_in(Figure.of_chance(chance)))
-  }
-
   [
     "{rank}",
     if finding.failure is :single(_) { "single" } else { "pair" },
-    as_percent,
-    as_one_in,
+    match finding.rating {
+      :unknown => "?"
+      :at_most(chance) => "≤{percent(Figure.of_chance(chance))}"
+      :exactly(chance) => percent(Figure.of_chance(chance))
+    },
+    if finding.rating is :exactly(chance) {
+      one_in(Figure.of_chance(chance))
+    } else {
+      "no estimate"
+    },
     finding.failure.names().join(" + "),
   ]
 }
