@@ -31,22 +31,28 @@
   supplies as parallel blocks in front of the part.
 - A circle belongs to the part and not to one block, so it appears wherever that part is drawn.
 - An erased part keeps its odds and supplies, in the file too, and has them again if it's redrawn.
+- A rename never merges two parts, so a name that's in use is refused. So is the name of an erased
+  part's supply. Taking the name of any other erased part forgets that part's odds and supplies.
 
 ### Odds and figures
-- Failures are taken to be independent, and odds are for the part's own failure, without its supply's.
+- Failures are taken to be independent, and odds are for the part's own failure, without its
+  supply's.
 - Odds are kept to twelve decimal places. Odds that would round to zero are refused, and a failure
   whose odds are zero is still listed.
-- The program never makes up odds. A pair with just one estimate has "no estimate" beside its `≤4%`.
-- Failures that tie go by exact spelling, with capitals first, and there an odd dash isn't a hyphen.
+- The program never makes up odds. A pair with one estimate has "no estimate" beside its `≤4%`.
+- At equal odds, single failures come first, then fully rated pairs, then pairs with one estimate.
+  Within each kind they go by exact spelling, with capitals first, and an odd dash isn't a hyphen.
 - A total above zero never reads as 0%. Below the least odds that a pair can have, it reads as
   `<0.0000000000000000000001%`, and so does "if it fails".
 - A range whose ends read the same is shown as `3.54% (1 part has no estimate)`, with no "1 in".
 - A share that's exactly halfway between two tenths rounds up. If the total is zero, each is 0.0%.
-- Parts whose shares read the same are printed in the order of the list of parts.
+- Parts are printed with the largest share first, and those that read the same go in the order of
+  the list of parts.
 - An empty drawing has no failures, no total and no table of parts.
 
 ### Drawing
 - The program lays the drawing out, so a block can only move along its chain or with its branch.
+  It moves one place, and the move is refused if there's nothing to move past.
 - A spare for one member of a two-of-three group backs up that member. It isn't a fourth member.
 - Erasing a whole branch removes it, and leaves no bare wire. The group needs as many branches as
   before, or all that are left if that's fewer. A group with one branch left becomes that branch.
@@ -57,7 +63,8 @@
   job, does nothing or acts as Esc. So if I type Esc, `[` and `H` that fast, it's taken for Home.
 
 ### Copies
-- The ending that a copy's number replaces is exactly a space, `#` and the digits 0 to 9, so `Rx#2`
+- A copy's number is passed over if any part or supply has that name, in any spelling. It replaces
+  an ending of exactly a space, `#` and the digits 0 to 9, so `Rx #2` gives `Rx #3`, but `Rx#2`
   gives `Rx#2 #2`.
 - A copy may take the name of an erased part that never had odds or a circle, since that left no
   trace. An erased copy is remembered, even if it has neither.
